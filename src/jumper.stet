@@ -1,0 +1,70 @@
+// Where the jumper is, and how far they are through a move.
+import ./moves { Move }
+
+// The places to stand along the ropes, counted from the middle, and the dots between them.
+pub const last_spot = 3
+pub const spot_spacing = 8
+pub type Spot = Int where -last_spot <= it <= last_spot
+
+// The turner whom the jumper faces.
+pub table Facing | sign: Int {
+  left           | -1
+  right          | 1
+}
+
+// Until a move ends, `spot`, `facing` and `is_inside` say where it began.
+pub type Jumper {
+  pub readonly spot: Spot = 0,
+  pub readonly facing: Facing = :right,
+  pub readonly is_inside: Bool = false,
+  pub readonly move: Move? = none,
+  pub readonly elapsed: Size = 0,
+}
+
+pub type Refusal = busy | no_room | not_inside | already_inside
+
+pub fn Jumper.new() -> Jumper { Jumper {} }
+
+// The spot where `move` would end, which may be past the last one.
+pub fn Jumper.landing(self, move: Move) -> Int {
+  match move {
+    :hop_left => @spot - 1
+    :hop_right => @spot + 1
+    :handspring => @spot + 2 * @facing.sign
+    :run_in | :run_out | :hop | :turn => @spot
+  }
+}
+
+// Says why `move` can't start now. Outside the ropes, side hops choose where to go in.
+pub fn Jumper.refusal(self, move: Move) -> Refusal? {
+  if @move is not none { return :busy }
+  if @is_inside and move is :run_in { return :already_inside }
+  if not @is_inside and move is not (:run_in | :hop_left | :hop_right) { return :not_inside }
+  if @landing(move).abs() > last_spot { return :no_room }
+  none
+}
+
+pub fn Jumper.start(edit self, move: Move) {
+  if @refusal(move) is some(reason) { fail reason }
+  @move = move
+  @elapsed = 0
+}
+
+// Lets one tick pass, and returns the move that ended with it, if one did.
+pub fn Jumper.tick(edit self) -> Move? {
+  move = try @move
+  if @elapsed + 1 < move.ticks {
+    @elapsed += 1
+    return none
+  }
+
+  @spot = @landing(move)
+  if move is :turn {
+    @facing = if @facing is :left { :right } else { :left }
+  }
+
+  if move is :run_in | :run_out { @is_inside = move is :run_in }
+  @move = none
+  @elapsed = 0
+  move
+}
