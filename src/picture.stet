@@ -9,6 +9,7 @@ pub table Ink | color: tui.Color | is_bold: Bool {
   turner      | :numbered(108)   | false
   blue        | :numbered(39)    | true
   orange      | :numbered(208)   | true
+  jumper      | :usual           | true
 }
 
 pub fn Ink.style(self) -> tui.Style { tui.Style { color: @color, bold: @is_bold } }
@@ -33,6 +34,14 @@ pub fn Picture.plot(edit self, across: Int, up: Int, ink: Ink) {
   edit cell = @cells[(@rows - 1 - up / 4) * @columns + across / 2]
   cell.dots |= dot_bits[across % 2][up % 4]
   if Int(ink) > Int(cell.ink) { cell.ink = ink }
+}
+
+pub fn Picture.line(edit self, from: (Int, Int), to: (Int, Int), ink: Ink) {
+  (across, up) = (to.0 - from.0, to.1 - from.1)
+  steps = max(max(across.abs(), up.abs()), 1)
+  for step in 0..=steps {
+    @plot(from.0 + across * step / steps, from.1 + up * step / steps, ink)
+  }
 }
 
 pub fn Picture.put_on(self, edit frame: tui.Frame, left: Int, top: Int) {

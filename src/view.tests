@@ -20,3 +20,21 @@ test "the ropes turn, seen from the side and the end" {
   player.wait(3)
   expect player.screen() != before
 }
+
+test "each key starts its move" {
+  (key, move) = each(
+    (" ", Move.hop),
+    ("\x1b[D", Move.hop_left),
+    ("\x1b[C", Move.hop_right),
+    ("t", Move.turn),
+    ("H", Move.handspring),
+    ("\r", Move.run_out),
+  )
+
+  var player = Player {}
+  player.session.send_keys("\r")
+  player.wait(Move.run_in.ticks)
+  player.session.send_keys(key)
+  player.wait(1)
+  expect player.app.jumper.move == move
+}

@@ -1,0 +1,34 @@
+// Starts `move` in the middle of the ropes, or just outside them.
+fn starting(move: Move) -> Jumper {
+  var jumper = Jumper.new()
+  jumper.start(:run_in)
+  if move is :run_in { return jumper }
+  while jumper.tick() is none {}
+  jumper.start(move)
+  jumper
+}
+
+test "the body is off the ground during a leap, and at no other time" {
+  move = each(Move.all)
+  var jumper = starting(move)
+  for elapsed in 0..move.ticks {
+    is_grounded = body(jumper).any(dot => dot.y == 0)
+    expect is_grounded == (move.time_aloft(elapsed) is none)
+    _ = jumper.tick()
+  }
+}
+
+test "starting a move doesn't shift the body until a tick has passed" {
+  var jumper = starting(:run_in)
+  expect body(jumper) == body(Jumper.new())
+  while jumper.tick() is none {}
+  standing = body(jumper)
+  jumper.start(each(Move.run_out, Move.hop, Move.hop_left, Move.turn, Move.handspring))
+  expect body(jumper) == standing
+}
+
+test "a handspring is upside down halfway through" {
+  var jumper = starting(:handspring)
+  for _ in 0..Move.handspring.ticks / 2 { _ = jumper.tick() }
+  expect pose(jumper).flip == 180.0 and pose(jumper).arms == 180.0
+}
