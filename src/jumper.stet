@@ -3,7 +3,7 @@ import ./moves { Move }
 
 // The places to stand along the ropes, counted from the middle, and the dots between them.
 pub const last_spot = 3
-pub const spot_spacing = 8
+pub const spot_spacing = 7
 pub type Spot = Int where -last_spot <= it <= last_spot
 
 // The turner whom the jumper faces.

@@ -11,8 +11,8 @@ pub table Move | title: Str   | ticks: Int | takeoff: Int | height: Int {
   hop          | "hop"        | 14         | 1            | 11
   hop_left     | "side hop"   | 15         | 2            | 10
   hop_right    | "side hop"   | 15         | 2            | 10
-  turn         | "turn"       | 21         | 5            | 9
-  handspring   | "handspring" | 40         | 4            | 9
+  turn         | "turn"       | 21         | 5            | 10
+  handspring   | "handspring" | 40         | 4            | 10
 }
 
 // A handspring is two leaps, from feet to hands and from hands to feet, this many ticks apart.

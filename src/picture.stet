@@ -10,6 +10,7 @@ pub table Ink | color: tui.Color | is_bold: Bool {
   blue        | :numbered(39)    | true
   orange      | :numbered(208)   | true
   jumper      | :usual           | true
+  contact     | :numbered(196)   | true
 }
 
 pub fn Ink.style(self) -> tui.Style { tui.Style { color: @color, bold: @is_bold } }

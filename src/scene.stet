@@ -2,6 +2,7 @@
 import extra/tui
 import ./picture { Ink, Picture }
 import ./ropes { Dot, Rope, Swing, half_span }
+import ./routine { Routine }
 
 // The pictures' sizes in characters, and how many dots each has to the left of the middle.
 const picture_rows = 12
@@ -81,12 +82,19 @@ fn end_view(swing: Swing, body: Set<Dot>) -> Picture {
 }
 
 // Draws both views, with their titles on row `top` and the ground below them.
-pub fn draw(edit frame: tui.Frame, top: Int, swing: Swing, body: Set<Dot>) {
+pub fn draw(edit frame: tui.Frame, top: Int, routine: Routine) {
+  swing = routine.turners.swing()
+  var side = side_view(swing, routine.body), end = end_view(swing, routine.body)
+  if routine.outcome is :tripped(contact) {
+    side.plot(side_middle + contact.dot.x, contact.dot.y, :contact)
+    end.plot(end_middle + contact.dot.z, contact.dot.y, :contact)
+  }
+
   faint = Ink.faint.style()
   frame.put(1, top, "from the side", faint)
   frame.put(end_left, top, "from the end", faint)
-  side_view(swing, body).put_on(edit frame, 0, top + 1)
-  end_view(swing, body).put_on(edit frame, end_left, top + 1)
+  side.put_on(edit frame, 0, top + 1)
+  end.put_on(edit frame, end_left, top + 1)
 
   ground = top + 1 + picture_rows
   frame.put(0, ground, "▔".repeat(side_columns), faint)

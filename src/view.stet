@@ -1,17 +1,13 @@
 // What the screen shows, and what each key does.
 import extra/term_ui as ui
-import ./figure
-import ./jumper { Jumper }
 import ./moves { Move }
-import ./ropes { Swing }
+import ./routine { Routine }
 import ./scene
+import ./turners { Turners }
 
-const tick_time = 1s / 30
+const tick_time = 1s / turners.ticks_per_second
 
-pub data App {
-  swing: Swing = Swing { angle: 0, bow: ropes.most_bow },
-  jumper: Jumper = Jumper.new(),
-}
+pub data App { routine: Routine = Routine.new(Turners.new()) }
 
 // Caps Lock makes no difference.
 fn is_letter_pressed(lower: Char) -> Bool {
@@ -33,15 +29,12 @@ fn pressed_move(is_inside: Bool) -> Move? {
 
 // This runs again after every key or timer, so change the state only inside a handler.
 pub fn show(edit app: App) {
-  if ui.every("tick", tick_time) {
-    app.swing.angle = (app.swing.angle + 80) % ropes.full_turn
-    _ = app.jumper.tick()
+  if ui.every("tick", tick_time) { app.routine.tick() }
+  if pressed_move(app.routine.jumper.is_inside) is some(move) {
+    app.routine.press(move) catch _ {}
   }
 
-  if pressed_move(app.jumper.is_inside) is some(move) {
-    app.jumper.start(move) catch _ {}
-  }
-
+  if app.routine.outcome is not :playing and is_letter_pressed('n') { app = App {} }
   if is_letter_pressed('q') { ui.quit() }
-  ui.canvas((edit frame) => scene.draw(edit frame, 1, app.swing, figure.body(app.jumper)))
+  ui.canvas((edit frame) => scene.draw(edit frame, 1, app.routine))
 }

@@ -1,4 +1,6 @@
 // A Session runs the view with no terminal.
+import ./helpers
+
 type Player { app: App = App {}, session: ui.Session = ui.Session.new((80, 24)) }
 
 fn Player.screen(edit self) -> Text {
@@ -32,9 +34,8 @@ test "each key starts its move" {
   )
 
   var player = Player {}
-  player.session.send_keys("\r")
-  player.wait(Move.run_in.ticks)
+  helpers.enter_at(edit player.app.routine, 0)
   player.session.send_keys(key)
   player.wait(1)
-  expect player.app.jumper.move == move
+  expect player.app.routine.jumper.move == move
 }

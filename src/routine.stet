@@ -1,0 +1,78 @@
+// One go at the ropes, from waiting outside them to a trip or a clean exit.
+import ./figure
+import ./jumper { Jumper }
+import ./moves { Move }
+import ./ropes { Dot, Rope, Swing }
+import ./turners { Turners }
+
+pub data Contact { rope: Rope, dot: Dot }
+
+pub type Outcome = playing | tripped(Contact) | clean
+
+// In one tick a rope can travel further than a foot is wide, so it's moved in steps of this angle,
+// which is less than one dot at the widest swing.
+const sweep_step = 20
+
+// A key that's pressed in a move's last few ticks starts the next move as that one ends.
+const early_key_ticks = 5
+
+pub type Routine {
+  pub readonly jumper: Jumper,
+  pub readonly body: Set<Dot>,
+  pub readonly turners: Turners,
+  pub readonly outcome: Outcome = :playing,
+  next_move: Move? = none,
+}
+
+pub fn Routine.new(turners: Turners) -> Routine {
+  jumper = Jumper.new()
+  Routine { jumper, body: figure.body(jumper), turners }
+}
+
+// Finds a dot that a rope and the body both fill.
+fn find_contact(swing: Swing, body: Set<Dot>) -> Contact? {
+  if swing.dots(:blue).first_where(dot => body.has(dot)) is some(dot) {
+    return Contact { rope: :blue, dot }
+  }
+
+  Contact { rope: :orange, dot: try swing.dots(:orange).first_where(dot => body.has(dot)) }
+}
+
+// Starts a move, or keeps it for when the one that's nearly over has ended.
+pub fn Routine.press(edit self, move: Move) {
+  if @outcome is not :playing { return }
+  if @jumper.move is some(current) and current.ticks - @jumper.elapsed <= early_key_ticks {
+    @next_move = move
+  } else {
+    @jumper.start(move)
+  }
+}
+
+// Turns the ropes for one tick. If one meets the body, they stop right there, so the screen shows
+// the touch.
+fn Routine.sweep(edit self) -> Contact? {
+  var left = @turners.pace
+  loop {
+    contact = find_contact(@turners.swing(), @body)
+    if contact is not none or left == 0 { return contact }
+    step = min(left, sweep_step)
+    left -= step
+    @turners.turn(step)
+  }
+}
+
+pub fn Routine.tick(edit self) {
+  if @outcome is not :playing { return }
+  ended = @jumper.tick()
+  @body = figure.body(@jumper)
+  if @sweep() is some(contact) {
+    @outcome = :tripped(contact)
+  } else if ended == :run_out {
+    @outcome = :clean
+  } else if ended is not none and @next_move.take() is some(move) {
+    // The jumper may have landed where there's no room for it.
+    if @jumper.refusal(move) is none {
+      @jumper.start(move) catch _ { panic("it wasn't refused") }
+    }
+  }
+}

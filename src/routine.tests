@@ -1,0 +1,94 @@
+import ./helpers { enter_at, is_time_for, leave, perform, perform_in_time, wait }
+
+fn fresh() -> Routine { Routine.new(Turners.new()) }
+
+fn inside_at(spot: Int) -> Routine {
+  var routine = fresh()
+  enter_at(edit routine, spot)
+  expect routine.outcome is :playing and routine.jumper.is_inside
+  routine
+}
+
+// Counts the ticks before the next pass at which starting `move` gets over it.
+fn leeway(take routine: Routine, move: Move) -> Int {
+  var count = 0
+  for _ in 0..routine.turners.angle_to_pass() / routine.turners.pace {
+    var trial = copy routine
+    perform(edit trial, move)
+    if trial.outcome is :playing and helpers.next_rope(trial) != helpers.next_rope(routine) {
+      count += 1
+    }
+
+    routine.tick()
+  }
+
+  count
+}
+
+test "nobody trips while they wait or choose a spot" {
+  var routine = fresh()
+  move = each(Move.hop_left, Move.hop_right)
+  wait(edit routine, each(0..45))
+  for _ in 0..3 { perform(edit routine, move) }
+  wait(edit routine, 45)
+
+  expect routine.outcome is :playing
+}
+
+test "every spot has a way in and a way out" {
+  var routine = inside_at(each(-3..=3))
+  leave(edit routine)
+  expect routine.outcome is :clean
+}
+
+test "every trick can be fitted between the passes" {
+  var routine = inside_at(0)
+  for move in [Move.hop, Move.hop_right, Move.turn, Move.handspring, Move.hop_left, Move.turn] {
+    perform_in_time(edit routine, move)
+  }
+
+  leave(edit routine)
+  expect routine.outcome is :clean and routine.jumper.spot == -2
+}
+
+test "standing still is caught by the next rope, at the feet" {
+  var routine = inside_at(each(-3..=3))
+  wait(edit routine, 23)
+  expect routine.outcome is :tripped(contact) and contact.rope is :blue and contact.dot.y <= 6
+}
+
+test "running in or out over the wrong rope meets it on the way" {
+  move = each(Move.run_in, Move.run_out)
+  var routine = if move is :run_in { fresh() } else { inside_at(0) }
+  if move is :run_out { perform_in_time(edit routine, :hop) }
+  while not is_time_for(routine, move, late: 22) { routine.tick() }
+  expect routine.outcome is :playing
+  perform(edit routine, move)
+  expect routine.outcome is :tripped(_)
+}
+
+test "a hop has less leeway near a turner, and least with the knees toward them" {
+  expect [-3, -2, 0, 2, 3].map(spot => leeway(inside_at(spot), :hop)) == [6, 10, 10, 10, 4]
+}
+
+test "no step of a sweep moves a rope by more than one dot" {
+  for angle in 0..ropes.full_turn - sweep_step {
+    from = Swing { angle, bow: ropes.most_bow }.dot(:blue, 0)
+    to = Swing { angle: angle + sweep_step, bow: ropes.most_bow }.dot(:blue, 0)
+    expect (from.y - to.y).abs() <= 1 and (from.z - to.z).abs() <= 1
+  }
+}
+
+test "a key near the end of a move waits for it, and an earlier one is refused" {
+  var routine = inside_at(0)
+  while not is_time_for(routine, :hop) { routine.tick() }
+  routine.press(:hop)
+  wait(edit routine, Move.hop.ticks - early_key_ticks - 1)
+  expect routine.press(:turn) fails :busy
+  routine.tick()
+  routine.press(:turn)
+  wait(edit routine, early_key_ticks - 1)
+  expect routine.jumper.move == :hop
+  routine.tick()
+  expect routine.jumper.move == :turn and routine.jumper.elapsed == 0
+}

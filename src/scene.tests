@@ -1,0 +1,63 @@
+import ./helpers { enter_at, perform_in_time }
+import ./moves { Move }
+import ./turners { Turners }
+
+// Reads a dot back from the screen, and returns its color if it's there.
+fn color_at(frame: tui.Frame, across: Int, up: Int) -> tui.Color? {
+  var column = 0
+  for run in frame.runs()[picture_rows - up / 4] {
+    for glyph in run.text.chars {
+      if column == across / 2 {
+        number = [[7, 3, 2, 1], [8, 6, 5, 4]][across % 2][up % 4]  // as braille numbers its dots
+        is_raised = 0x2800 <= Int(glyph) <= 0x28ff and ((Int(glyph) >> (number - 1)) & 1) == 1
+        return if is_raised { run.style.color } else { none }
+      }
+
+      column += 1
+    }
+  }
+
+  none
+}
+
+fn drawn(routine: Routine) -> tui.Frame {
+  var frame = tui.Frame.new((80, 24))
+  draw(edit frame, 0, routine)
+  frame
+}
+
+test "both views show the body, and a trip where a rope touches it" (steps: List<(Move, u8)>) {
+  var routine = Routine.new(Turners.new())
+  enter_at(edit routine, steps.size % 7 - 3)
+  for (move, timing) in steps.first_items(4) {
+    if routine.jumper.refusal(move) is none and move is not :run_out {
+      perform_in_time(edit routine, move, late: Int(timing) % 13 - 6)
+    }
+
+    _ = drawn(routine)
+  }
+
+  helpers.wait(edit routine, 30)
+  :tripped(contact) = routine.outcome else panic("standing still didn't trip")
+  expect routine.body.has(contact.dot)
+  expect routine.turners.swing().dots(contact.rope).has(contact.dot)
+
+  frame = drawn(routine)
+  expect color_at(frame, side_middle + contact.dot.x, contact.dot.y) == Ink.contact.color
+  expect color_at(frame, 2 * end_left + end_middle + contact.dot.z, contact.dot.y)
+    == Ink.contact.color
+}
+
+test "every dot that could cause a trip is on the screen" {
+  var routine = Routine.new(Turners.new())
+  enter_at(edit routine, each(-3, 0))
+  helpers.wait(edit routine, each(0, 7))
+  frame = drawn(routine)
+  ropes_dots = Rope.all.flat_map(rope => routine.turners.swing().dots(rope))
+  for dot in ropes_dots + routine.body.keys() {
+    expect color_at(frame, side_middle + dot.x, dot.y) is not none
+    if routine.body.any(part => part.x == dot.x) {
+      expect color_at(frame, 2 * end_left + end_middle + dot.z, dot.y) is not none
+    }
+  }
+}
