@@ -1,7 +1,7 @@
 // One go at the ropes, from waiting outside them to a trip or a clean exit.
 import ./figure
 import ./jumper { Jumper }
-import ./moves { Move }
+import ./moves { Move, air_ticks }
 import ./ropes { Dot, Rope, Swing }
 import ./turners { Turners }
 
@@ -21,6 +21,9 @@ pub type Routine {
   pub readonly body: Set<Dot>,
   pub readonly turners: Turners,
   pub readonly outcome: Outcome = :playing,
+  // The ticks since this go began, and the one at which the last jump over a rope peaked.
+  clock: Int = 0,
+  last_peak: Int? = none,
   next_move: Move? = none,
 }
 
@@ -48,6 +51,19 @@ pub fn Routine.press(edit self, move: Move) {
   }
 }
 
+// Whether the jumper is between the ropes, or on the way there.
+fn Routine.is_jumping(self) -> Bool { @jumper.is_inside or @jumper.move == :run_in }
+
+// A rope has just passed the bottom. If that was under a leap, the turners take note.
+fn Routine.note_pass(edit self) {
+  move = @jumper.move else return
+  aloft = move.time_aloft(@jumper.elapsed) else return
+  late = air_ticks / 2 - aloft
+  peak = @clock + late
+  @turners.watch_jump(@last_peak.map(earlier => peak - earlier), late)
+  @last_peak = peak
+}
+
 // Turns the ropes for one tick. If one meets the body, they stop right there, so the screen shows
 // the touch.
 fn Routine.sweep(edit self) -> Contact? {
@@ -57,12 +73,13 @@ fn Routine.sweep(edit self) -> Contact? {
     if contact is not none or left == 0 { return contact }
     step = min(left, sweep_step)
     left -= step
-    @turners.turn(step)
+    if @turners.turn(step, @is_jumping()) and @is_jumping() { @note_pass() }
   }
 }
 
 pub fn Routine.tick(edit self) {
   if @outcome is not :playing { return }
+  @clock += 1
   ended = @jumper.tick()
   @body = figure.body(@jumper)
   if @sweep() is some(contact) {

@@ -92,3 +92,50 @@ test "a key near the end of a move waits for it, and an earlier one is refused" 
   routine.tick()
   expect routine.jumper.move == :turn and routine.jumper.elapsed == 0
 }
+
+// The pace after ten hops that are each `late` ticks late.
+fn pace_after_hops(late: Int) -> Int {
+  var routine = inside_at(0)
+  for _ in 0..10 { perform_in_time(edit routine, :hop, late) }
+  expect routine.outcome is :playing
+  routine.turners.pace
+}
+
+test "early jumps hurry the turners, late ones slow them, and exact ones hold them" {
+  expect pace_after_hops(-3) >= 88
+  expect pace_after_hops(3) <= 72
+  expect 78 <= pace_after_hops(0) <= 82
+}
+
+test "the turners settle into a steady jumper's rhythm" {
+  period = each(21, 22, 23, 24)
+  var routine = inside_at(0)
+  while not is_time_for(routine, :hop) { routine.tick() }
+  for _ in 0..30 {
+    routine.press(:hop)
+    wait(edit routine, period)
+  }
+
+  expect routine.outcome is :playing
+  expect (routine.turners.pace - ropes.half_turn / period).abs() <= 2
+}
+
+test "side hops outside the ropes neither steer nor tire the turners" {
+  var routine = fresh()
+  for _ in 0..10 {
+    perform(edit routine, :hop_left)
+    perform(edit routine, :hop_right)
+  }
+
+  expect routine.turners.pace == turners.starting_pace
+  expect routine.turners.energy == turners.full_energy
+}
+
+test "worn-out turners leave less room, but there's still a way out from the middle" {
+  var routine = inside_at(0)
+  for _ in 0..90 { perform_in_time(edit routine, :hop) }
+  expect routine.turners.energy == 0 and routine.turners.pace <= 70
+  expect 0 < leeway(routine, :hop) < leeway(inside_at(0), :hop)
+  leave(edit routine)
+  expect routine.outcome is :clean
+}

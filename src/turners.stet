@@ -1,18 +1,74 @@
-// The two turners, and how fast they turn.
-import ./ropes { Angle, Swing, full_turn, half_turn }
+// The two turners, who follow the jumper's feet and get tired.
+import ./ropes { Angle, Bow, Swing, full_turn, half_turn, least_bow, most_bow }
 
 // A pace is in passes a minute. A minute has as many ticks as half a turn has tenths of a degree,
 // so a pace is also the angle that the ropes turn in one tick.
 pub const ticks_per_second = 30
+pub const slowest_pace = 60
 pub const starting_pace = 80
+pub const fastest_pace = 110
+pub type Pace = Int where slowest_pace <= it <= fastest_pace
 
-pub type Turners { pub readonly pace: Int = starting_pace, angle: Angle = 0 }
+// The pace changes only as a rope passes the bottom, and by no more than this.
+const most_pace_change = 3
 
-pub fn Turners.new() -> Turners { Turners {} }
+// How many of the latest jumps the turners go by.
+const jumps_remembered = 3
 
-pub fn Turners.swing(self) -> Swing { Swing { angle: @angle, bow: ropes.most_bow } }
+pub const full_energy = 1000
+pub type Energy = Int where 0 <= it <= full_energy
+
+pub type Turners {
+  pub readonly pace: Pace,
+  pub readonly energy: Energy,
+  angle: Angle = 0,
+  // The pace that each recent jump called for, oldest first.
+  asked: List<Pace> = [],
+}
+
+// Tired turners can't keep up a fast pace.
+fn top_pace(energy: Energy) -> Pace { 70 + (fastest_pace - 70) * energy / full_energy }
+
+pub fn Turners.new(energy: Energy = full_energy) -> Turners {
+  Turners { pace: min(starting_pace, top_pace(energy)), energy }
+}
+
+// Tired turners swing a smaller circle, which leaves less room.
+pub fn Turners.swing(self) -> Swing {
+  bow: Bow = least_bow + (most_bow - least_bow) * @energy / full_energy
+  Swing { angle: @angle, bow }
+}
 
 // The angle left to turn before a rope next passes the bottom.
 pub fn Turners.angle_to_pass(self) -> Int { half_turn - @angle % half_turn }
 
-pub fn Turners.turn(edit self, angle: Angle) { @angle = (@angle + angle) % full_turn }
+// The pace that the turners are working toward.
+pub fn Turners.target_pace(self) -> Pace {
+  wanted = if @asked.is_empty() { @pace } else { @asked.sum() / @asked.size }
+  min(wanted, top_pace(@energy))
+}
+
+// Turns the ropes a little, and returns whether one passed the bottom. Turning costs energy only
+// when it's for a jumper, so watching the ropes is free.
+pub fn Turners.turn(edit self, angle: Int, has_jumper: Bool) -> Bool {
+  require 0 <= angle < half_turn
+
+  has_passed = angle >= @angle_to_pass()
+  @angle = (@angle + angle) % full_turn
+  if has_passed {
+    @pace += (@target_pace() - @pace).clamp(-most_pace_change, most_pace_change)
+    if has_jumper { @energy = max(@energy - @pace / 6, 0) }
+  }
+
+  has_passed
+}
+
+// Takes note of a jump over a rope. `gap` is the ticks since the one before, if there was one, and
+// `late` is how many ticks after the rope's pass it peaked. The gap gives the jumper's rhythm, and
+// a third of the lateness is added to bring the ropes back under the middle of the jumps.
+pub fn Turners.watch_jump(edit self, gap: Int?, late: Int) {
+  thirds_of_ticks = late + if gap is some(ticks) { 3 * ticks } else { 3 * half_turn / @pace }
+  pace = (3 * half_turn + thirds_of_ticks / 2) / max(thirds_of_ticks, 1)
+  @asked.push(pace.clamp(slowest_pace, fastest_pace))
+  if @asked.size > jumps_remembered { _ = @asked.remove(0) }
+}
