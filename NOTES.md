@@ -10,4 +10,4 @@
 3. Every trick takes just the number of ticks that the screen states.
 4. My points are banked by a clean exit and by nothing else, and a trip never costs me what's banked.
 5. There's never more room near a turner than there is nearer the middle.
-6. Wherever I wait, there's a moment to get in, and one to get out again.
+6. At the start of every go, every spot has a way in and out. The middle has a way out however tired the turners get.

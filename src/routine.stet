@@ -3,11 +3,16 @@ import ./figure
 import ./jumper { Jumper }
 import ./moves { Move, air_ticks }
 import ./ropes { Dot, Rope, Swing }
-import ./turners { Turners }
+import ./scoring
+import ./turners { Pace, Turners }
 
 pub data Contact { rope: Rope, dot: Dot }
 
 pub type Outcome = playing | tripped(Contact) | clean
+
+// A move that was finished. `lateness` has an entry for each rope that it cleared, which is how
+// many ticks after the rope's pass the leap peaked.
+pub data Step { move: Move, started: Int, lateness: List<Int>, pace: Pace, points: Size }
 
 // In one tick a rope can travel further than a foot is wide, so it's moved in steps of this angle,
 // which is less than one dot at the widest swing.
@@ -21,9 +26,12 @@ pub type Routine {
   pub readonly body: Set<Dot>,
   pub readonly turners: Turners,
   pub readonly outcome: Outcome = :playing,
+  pub readonly steps: List<Step> = [],
   // The ticks since this go began, and the one at which the last jump over a rope peaked.
   clock: Int = 0,
   last_peak: Int? = none,
+  // The lateness of the current move's leaps so far.
+  lateness: List<Int> = [],
   next_move: Move? = none,
 }
 
@@ -31,6 +39,9 @@ pub fn Routine.new(turners: Turners) -> Routine {
   jumper = Jumper.new()
   Routine { jumper, body: figure.body(jumper), turners }
 }
+
+// What a clean exit would bank.
+pub fn Routine.points(self) -> Int { @steps.sum(step => step.points) }
 
 // Finds a dot that a rope and the body both fill.
 fn find_contact(swing: Swing, body: Set<Dot>) -> Contact? {
@@ -62,6 +73,15 @@ fn Routine.note_pass(edit self) {
   peak = @clock + late
   @turners.watch_jump(@last_peak.map(earlier => peak - earlier), late)
   @last_peak = peak
+  @lateness.push(late)
+}
+
+// Adds a move that has just ended to the routine. It scores only if a rope went under it.
+fn Routine.record(edit self, move: Move) {
+  lateness = replace(edit @lateness, [])
+  previous = @steps.last_where(step => step.points > 0)?.move
+  points = if lateness.is_empty() { 0 } else { scoring.points(move, @jumper.spot, previous) }
+  @steps.push(Step { move, started: @clock - move.ticks, lateness, pace: @turners.pace, points })
 }
 
 // Turns the ropes for one tick. If one meets the body, they stop right there, so the screen shows
@@ -84,12 +104,17 @@ pub fn Routine.tick(edit self) {
   @body = figure.body(@jumper)
   if @sweep() is some(contact) {
     @outcome = :tripped(contact)
-  } else if ended == :run_out {
+    return
+  }
+
+  move = ended else return
+  if @jumper.is_inside or move is :run_out { @record(move) }
+  if move is :run_out {
     @outcome = :clean
-  } else if ended is not none and @next_move.take() is some(move) {
+  } else if @next_move.take() is some(next) {
     // The jumper may have landed where there's no room for it.
-    if @jumper.refusal(move) is none {
-      @jumper.start(move) catch _ { panic("it wasn't refused") }
+    if @jumper.refusal(next) is none {
+      @jumper.start(next) catch _ { panic("it wasn't refused") }
     }
   }
 }

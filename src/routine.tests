@@ -139,3 +139,18 @@ test "worn-out turners leave less room, but there's still a way out from the mid
   leave(edit routine)
   expect routine.outcome is :clean
 }
+
+test "a routine records each move between the ropes, with its timing and points" {
+  var routine = inside_at(1)
+  perform_in_time(edit routine, :hop_right, late: 2)
+  perform_in_time(edit routine, :turn, late: -1)
+  leave(edit routine)
+  expect routine.steps.map(step => (step.move, step.lateness, step.points))
+    == [(:run_in, [0], 0), (:hop_right, [2], 40), (:turn, [-1], 60), (:run_out, [0], 0)]
+}
+
+test "a hop that no rope goes under scores nothing" {
+  var routine = inside_at(0)
+  perform(edit routine, :hop)
+  expect routine.outcome is :playing and routine.steps.size == 2 and routine.points() == 0
+}

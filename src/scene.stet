@@ -1,8 +1,10 @@
 // The playground, seen from the side and from the end.
 import extra/tui
+import ./jumper { last_spot, spot_spacing }
 import ./picture { Ink, Picture }
 import ./ropes { Dot, Rope, Swing, half_span }
 import ./routine { Routine }
+import ./scoring
 
 // The pictures' sizes in characters, and how many dots each has to the left of the middle.
 const picture_rows = 12
@@ -99,4 +101,9 @@ pub fn draw(edit frame: tui.Frame, top: Int, routine: Routine) {
   ground = top + 1 + picture_rows
   frame.put(0, ground, "▔".repeat(side_columns), faint)
   frame.put(end_left, ground, "▔".repeat(end_columns), faint)
+  for spot in -last_spot..=last_spot {
+    style = if spot == routine.jumper.spot { Ink.jumper.style() } else { faint }
+    column = side_middle / 2 - 1 + (spot * spot_spacing + spot.sign()) / 2
+    frame.put(column, ground, "x{scoring.multiplier(spot)}", style)
+  }
 }

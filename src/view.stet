@@ -1,13 +1,14 @@
 // What the screen shows, and what each key does.
 import extra/term_ui as ui
+import ./game { Game }
 import ./moves { Move }
-import ./routine { Routine }
 import ./scene
-import ./turners { Turners }
+import ./status
+import ./turners
 
 const tick_time = 1s / turners.ticks_per_second
 
-pub data App { routine: Routine = Routine.new(Turners.new()) }
+pub data App { game: Game = Game.new(), best: Int = 0 }
 
 // Caps Lock makes no difference.
 fn is_letter_pressed(lower: Char) -> Bool {
@@ -27,14 +28,27 @@ fn pressed_move(is_inside: Bool) -> Move? {
   none
 }
 
+fn App.tick(edit self) {
+  @game.tick()
+  @best = max(@best, @game.banked)
+}
+
+fn App.carry_on(edit self) {
+  if @game.is_over() { @game = Game.new() } else { @game.next_go() }
+}
+
 // This runs again after every key or timer, so change the state only inside a handler.
 pub fn show(edit app: App) {
-  if ui.every("tick", tick_time) { app.routine.tick() }
-  if pressed_move(app.routine.jumper.is_inside) is some(move) {
-    app.routine.press(move) catch _ {}
+  if ui.every("tick", tick_time) { app.tick() }
+  if pressed_move(app.game.routine.jumper.is_inside) is some(move) {
+    app.game.press(move) catch _ {}
   }
 
-  if app.routine.outcome is not :playing and is_letter_pressed('n') { app = App {} }
+  if is_letter_pressed('n') { app.carry_on() }
   if is_letter_pressed('q') { ui.quit() }
-  ui.canvas((edit frame) => scene.draw(edit frame, 1, app.routine))
+  ui.canvas((edit frame) => {
+    status.draw_scores(edit frame, 0, app.game, app.best)
+    scene.draw(edit frame, 1, app.game.routine)
+    status.draw_advice(edit frame, 16, app.game)
+  })
 }

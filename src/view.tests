@@ -7,11 +7,29 @@ fn Player.screen(edit self) -> Text {
   @session.render((edit provider) => with ui.View = edit provider { show(edit @app) }).text()
 }
 
+fn Player.press(edit self, keys: Str) {
+  @session.send_keys(keys)
+  _ = @screen()
+}
+
 fn Player.wait(edit self, ticks: Int) {
   _ = @screen()
   for _ in 0..ticks {
     @session.advance(tick_time)
     _ = @screen()
+  }
+}
+
+// Presses each key at the right moment for its move, and waits for the move to end.
+fn Player.play(edit self, steps: [(Str, Move)]) {
+  for (key, move) in steps {
+    while @app.game.routine.outcome is :playing
+        and not helpers.is_time_for(@app.game.routine, move) {
+      @wait(1)
+    }
+
+    @press(key)
+    @wait(move.ticks)
   }
 }
 
@@ -34,8 +52,26 @@ test "each key starts its move" {
   )
 
   var player = Player {}
-  helpers.enter_at(edit player.app.routine, 0)
-  player.session.send_keys(key)
-  player.wait(1)
-  expect player.app.routine.jumper.move == move
+  player.play([("\r", :run_in)])
+  player.press(key)
+  expect player.app.game.routine.jumper.move == move
+}
+
+test "a game goes from a clean exit through two trips to a new game, which keeps the best score" {
+  var player = Player {}
+  player.play([("\r", :run_in), (" ", :hop), ("t", :turn)])
+  expect player.screen().contains("at stake 40") and player.screen().contains("banked 0")
+  player.play([("\r", :run_out)])
+  expect player.screen().contains("Clean exit! 40 points banked.")
+  for go in 2..=3 {
+    player.press("n")
+    player.play([("\r", :run_in), (" ", :hop)])
+    player.wait(30)
+    expect player.screen().contains("go {go}/3") and player.screen().contains("banked 40")
+    expect player.screen().contains("The orange rope caught you standing. 10 points lost.")
+  }
+
+  expect player.screen().contains("Game over, with 40 points.")
+  player.press("n")
+  expect ["go 1/3", "banked 0", "best 40"].all(text => player.screen().contains(text))
 }

@@ -1,0 +1,82 @@
+// The words around the playground: the scores, how the turners are doing, and what to do next.
+import extra/tui
+import ./game { Game, goes_in_a_game }
+import ./jumper { Jumper }
+import ./moves { air_ticks }
+import ./picture { Ink }
+import ./turners { Turners, full_energy }
+
+const plain = tui.Style {}
+const bold = tui.Style { bold: true }
+const good = tui.Style { color: :green, bold: true }
+
+fn append_figure(edit frame: tui.Frame, name: Str, value: Str) {
+  frame.append("{name} ", plain)
+  frame.append("{value}  ", bold)
+}
+
+fn trend(turners: Turners) -> Str {
+  change = turners.target_pace() - turners.pace
+  if change > 1 { "↑" } else if change < -1 { "↓" } else { " " }
+}
+
+// Fills one row.
+pub fn draw_scores(edit frame: tui.Frame, row: Int, game: Game, best: Int) {
+  routine = game.routine
+  at_stake = if routine.outcome is :playing { routine.points() } else { 0 }
+  frame.put(0, row, " ", plain)
+  append_figure(edit frame, "go", "{game.go}/{goes_in_a_game}")
+  append_figure(edit frame, "at stake", "{at_stake}")
+  append_figure(edit frame, "banked", "{game.banked}")
+  append_figure(edit frame, "best", "{best}")
+
+  bars = (routine.turners.energy * 10).ceil_div(full_energy)
+  frame.put(51, row, "", plain)
+  append_figure(edit frame, "pace", "{routine.turners.pace}{trend(routine.turners)}".pad_end(4))
+  frame.put(62, row, "energy ", plain)
+  frame.append("█".repeat(bars), if bars > 3 { Ink.turner.style() } else { Ink.contact.style() })
+  frame.append("░".repeat(10 - bars), Ink.faint.style())
+}
+
+// What the jumper was doing when a rope caught them.
+fn caught_while(jumper: Jumper) -> Str {
+  move = jumper.move else return "standing"
+  if move.time_aloft(jumper.elapsed) is some(aloft) {
+    return if aloft < air_ticks / 2 { "on the way up" } else { "on the way down" }
+  }
+
+  if jumper.elapsed <= move.takeoff {
+    if move is :run_in { "running in" } else { "before you took off" }
+  } else {
+    if move is :run_out { "running out" } else { "after you landed" }
+  }
+}
+
+// Fills two rows.
+pub fn draw_advice(edit frame: tui.Frame, row: Int, game: Game) {
+  routine = game.routine
+  (headline, style) = match routine.outcome {
+    :clean => ("Clean exit! {routine.points()} points banked.", good)
+    :tripped(contact) => {
+      lost = if routine.points() > 0 { " {routine.points()} points lost." } else { "" }
+      how = caught_while(routine.jumper)
+      ("The {contact.rope.name} rope caught you {how}.{lost}", Ink.contact.style())
+    }
+    :playing => {
+      advice: Text = if routine.jumper.is_inside {
+        "Jump every rope. To bank your points, run out over the blue one."
+      } else {
+        "Choose a spot, and run in over the orange rope."
+      }
+
+      (advice, plain)
+    }
+  }
+
+  frame.put(1, row, headline, style)
+  if game.is_over() {
+    frame.put(1, row + 1, "Game over, with {game.banked} points. Press N for a new game.", bold)
+  } else if routine.outcome is not :playing {
+    frame.put(1, row + 1, "Press N for your next go.", plain)
+  }
+}
