@@ -1,6 +1,7 @@
 // What the screen shows, and what each key does.
 import extra/term_ui as ui
 import ./game { Game }
+import ./lanes
 import ./moves { Move }
 import ./scene
 import ./status
@@ -49,6 +50,7 @@ pub fn show(edit app: App) {
   ui.canvas((edit frame) => {
     status.draw_scores(edit frame, 0, app.game, app.best)
     scene.draw(edit frame, 1, app.game.routine)
-    status.draw_advice(edit frame, 16, app.game)
+    status.draw_advice(edit frame, 15, app.game)
+    lanes.draw(edit frame, 17, app.game.routine)
   })
 }
