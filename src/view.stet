@@ -5,6 +5,7 @@ import ./lanes
 import ./moves { Move }
 import ./scene
 import ./status
+import ./timing
 import ./turners
 
 const tick_time = 1s / turners.ticks_per_second
@@ -38,6 +39,24 @@ fn App.carry_on(edit self) {
   if @game.is_over() { @game = Game.new() } else { @game.next_go() }
 }
 
+fn show_ropes(app: App) {
+  ui.canvas((edit frame) => {
+    status.draw_scores(edit frame, 0, app.game, app.best)
+    scene.draw(edit frame, 1, app.game.routine)
+    status.draw_advice(edit frame, 15, app.game)
+    lanes.draw(edit frame, 17, app.game.routine)
+  })
+}
+
+fn show_timing(app: App) {
+  ui.canvas(height: :fixed(5), (edit frame) => {
+    status.draw_scores(edit frame, 0, app.game, app.best)
+    status.draw_advice(edit frame, 2, app.game)
+  })
+
+  timing.show(app.game.routine.steps)
+}
+
 // This runs again after every key or timer, so change the state only inside a handler.
 pub fn show(edit app: App) {
   if ui.every("tick", tick_time) { app.tick() }
@@ -47,10 +66,5 @@ pub fn show(edit app: App) {
 
   if is_letter_pressed('n') { app.carry_on() }
   if is_letter_pressed('q') { ui.quit() }
-  ui.canvas((edit frame) => {
-    status.draw_scores(edit frame, 0, app.game, app.best)
-    scene.draw(edit frame, 1, app.game.routine)
-    status.draw_advice(edit frame, 15, app.game)
-    lanes.draw(edit frame, 17, app.game.routine)
-  })
+  if app.game.routine.outcome is :clean { show_timing(app) } else { show_ropes(app) }
 }

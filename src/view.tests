@@ -75,3 +75,15 @@ test "a game goes from a clean exit through two trips to a new game, which keeps
   player.press("n")
   expect ["go 1/3", "banked 0", "best 40"].all(text => player.screen().contains(text))
 }
+
+test "a clean exit shows the routine's timing, which scrolls if it's long" {
+  var player = Player {}
+  player.play([("\r", :run_in), ("t", :turn)])
+  for _ in 0..25 { player.play([(" ", :hop)]) }
+  player.play([("\r", :run_out)])
+  expect player.screen().contains("28 ropes jumped in")
+  expect player.screen().contains("turn           21  ·····●·····  on time")
+  expect not player.screen().contains("run out")
+  player.press("\x1b[F")
+  expect player.screen().contains("run out")
+}
