@@ -1,8 +1,10 @@
 // What the screen shows, and what each key does.
 import extra/term_ui as ui
 import ./game { Game }
+import ./help
 import ./lanes
 import ./moves { Move }
+import ./picture { Ink }
 import ./scene
 import ./status
 import ./timing
@@ -10,7 +12,19 @@ import ./turners
 
 const tick_time = 1s / turners.ticks_per_second
 
-pub data App { game: Game = Game.new(), best: Int = 0 }
+const screen_columns = 80
+const screen_rows = 24
+
+// How long the reason for refusing a key stays on the screen.
+const notice_ticks = 45
+
+pub data App {
+  game: Game = Game.new(),
+  best: Int = 0,
+  is_paused: Bool = true,
+  notice: Text = "",
+  notice_ticks_left: Size = 0,
+}
 
 // Caps Lock makes no difference.
 fn is_letter_pressed(lower: Char) -> Bool {
@@ -33,6 +47,19 @@ fn pressed_move(is_inside: Bool) -> Move? {
 fn App.tick(edit self) {
   @game.tick()
   @best = max(@best, @game.banked)
+  if @notice_ticks_left > 0 { @notice_ticks_left -= 1 } else { @notice = "" }
+}
+
+fn App.press(edit self, move: Move) {
+  @game.press(move) catch refusal {
+    @notice = match refusal {
+      :busy | :already_inside => "Too soon: the last move hadn't ended."
+      :not_inside => "Tricks are for inside the ropes. Press Enter to run in."
+      :no_room => "There's no room for that {move.title}: you're too near the turner."
+    }
+
+    @notice_ticks_left = notice_ticks
+  }
 }
 
 fn App.carry_on(edit self) {
@@ -44,7 +71,10 @@ fn show_ropes(app: App) {
     status.draw_scores(edit frame, 0, app.game, app.best)
     scene.draw(edit frame, 1, app.game.routine)
     status.draw_advice(edit frame, 15, app.game)
+    if app.game.routine.outcome is :playing { frame.put(1, 16, app.notice, Ink.orange.style()) }
     lanes.draw(edit frame, 17, app.game.routine)
+    frame.put(1, 23, "Press a key when a pass is in its raised part.", Ink.faint.style())
+    frame.put(55, 23, "P pause and help  Q quit", Ink.faint.style())
   })
 }
 
@@ -57,14 +87,33 @@ fn show_timing(app: App) {
   timing.show(app.game.routine.steps)
 }
 
-// This runs again after every key or timer, so change the state only inside a handler.
-pub fn show(edit app: App) {
+fn play(edit app: App) {
   if ui.every("tick", tick_time) { app.tick() }
-  if pressed_move(app.game.routine.jumper.is_inside) is some(move) {
-    app.game.press(move) catch _ {}
-  }
-
+  if pressed_move(app.game.routine.jumper.is_inside) is some(move) { app.press(move) }
   if is_letter_pressed('n') { app.carry_on() }
-  if is_letter_pressed('q') { ui.quit() }
+  if is_letter_pressed('p') { app.is_paused = true }
   if app.game.routine.outcome is :clean { show_timing(app) } else { show_ropes(app) }
+}
+
+fn wait_to_play(edit app: App) {
+  if ui.is_pressed(:enter) or is_letter_pressed('p') { app.is_paused = false }
+  help.show()
+}
+
+// This runs again after every key or timer, so change the state only inside a handler, or in a way
+// that's safe to repeat.
+pub fn show(edit app: App) {
+  if is_letter_pressed('q') { ui.quit() }
+  ui.with_size((columns, rows) => {
+    if columns < screen_columns or rows < screen_rows {
+      // Nobody should trip on a rope that's off the screen.
+      app.is_paused = true
+      ui.text("Make the terminal at least {screen_columns} by {screen_rows}, or press Q to quit.")
+    } else {
+      margins = ((columns - screen_columns) / 2, (rows - screen_rows) / 2)
+      ui.column(height: :fill, padding: margins, () => {
+        if app.is_paused { wait_to_play(edit app) } else { play(edit app) }
+      })
+    }
+  })
 }

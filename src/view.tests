@@ -1,7 +1,7 @@
 // A Session runs the view with no terminal.
 import ./helpers
 
-type Player { app: App = App {}, session: ui.Session = ui.Session.new((80, 24)) }
+type Player { app: App = App { is_paused: false }, session: ui.Session = ui.Session.new((80, 24)) }
 
 fn Player.screen(edit self) -> Text {
   @session.render((edit provider) => with ui.View = edit provider { show(edit @app) }).text()
@@ -86,4 +86,47 @@ test "a clean exit shows the routine's timing, which scrolls if it's long" {
   expect not player.screen().contains("run out")
   player.press("\x1b[F")
   expect player.screen().contains("run out")
+}
+
+test "the game opens on the rules, which fit the screen" {
+  var player = Player { app: App {} }
+  expect player.screen().contains("Enter plays") and not player.screen().contains("…")
+  player.press("\r")
+  expect player.screen().contains("from the side") and player.app.game.routine.jumper.move is none
+}
+
+test "a pause or a small terminal stops the ropes until the player carries on" {
+  var player = Player {}
+  player.play([("\r", :run_in)])
+  before = player.screen()
+  size = each((80, 24), (79, 24), (80, 23))
+  if size == (80, 24) { player.press("p") } else { player.session.resize(size) }
+  player.wait(60)
+  expect player.screen().contains("at least 80 by 24") == (size != (80, 24))
+  player.session.resize((80, 24))
+  player.wait(60)
+  player.press("p")
+  expect player.screen() == before
+}
+
+test "a key that's refused says why, for a moment" {
+  var player = Player {}
+  player.press("h")
+  expect player.screen().contains("Press Enter to run in")
+  player.wait(notice_ticks + 1)
+  expect not player.screen().contains("Press Enter to run in")
+}
+
+test "any keys can be pressed on a screen of any size" (choices: List<u8>, columns: u8, rows: u8) {
+  var player = Player {}
+  player.play([("\r", :run_in)])
+  for choice in choices.first_items(20) {
+    player.press(["\r", " ", "\x1b[C", "\x1b[D", "t", "h", "n", "p"][choice % 8])
+    player.wait(Int(choice) / 8)
+    expect player.app.best >= player.app.game.banked
+  }
+
+  player.session.resize((Int(columns), Int(rows)))
+  player.press("q")
+  expect player.session.has_quit()
 }

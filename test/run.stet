@@ -28,7 +28,15 @@ fn main() {
   :started(child) = exec.start(program, options) else panic("it didn't start")
   terminal = Exec.stream(child, :input) else panic("it has no terminal")
   var screen = tui.Pane.new(80, 24, 0)
+  wait_for(terminal, edit screen, "BETWEEN TWO ROPES")
+  terminal.add("\r".bytes)
   wait_for(terminal, edit screen, "from the side")
+
+  // A jumper who runs in and then does nothing is sure to trip.
+  terminal.add("\r".bytes)
+  wait_for(terminal, edit screen, "rope caught you")
+  terminal.add("n".bytes)
+  wait_for(terminal, edit screen, "go 2/3")
   terminal.add("q".bytes)
 
   // Read to the end, since it can't end while the terminal's buffer is full.

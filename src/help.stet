@@ -1,0 +1,36 @@
+// How to play. This is the first screen, and it comes back whenever the game is paused.
+import extra/term_ui as ui
+import extra/tui
+import ./picture { Ink }
+
+const rules = """
+  Two ropes turn opposite ways. Run in, string tricks together between their
+  passes, and run out again. A clean exit banks your points, and a trip loses
+  the ones at stake. You have three goes.
+
+    Enter   run in over the orange rope (O), or out over the blue one (B)
+    Space   hop
+    ← →     side hop to the next spot, inside the ropes or before you go in
+    T       turn, to face the other way
+    H       handspring, two spots forward and over two passes
+
+  Each move has a lane, and the ropes' passes slide along it:  │▁▆▆▆▆▆┃▆▆▆▆▆▁▁
+  Press its key when a pass is in the middle of the raised part.
+
+  The turners follow your feet. Jump early to hurry them, or late to slow them.
+  A handspring fits best at a pace of 90. As they tire, they slow down and the
+  ropes leave less room.
+
+  It's tighter near the turners, and worth more. A repeated trick earns half.
+  """
+
+pub fn show() {
+  ui.column(gap: 1, padding: (1, 1), () => {
+    ui.label("BETWEEN TWO ROPES", style: Ink.orange.style())
+    ui.column(() => {
+      for line in rules.lines() { ui.label(line) }
+    })
+
+    ui.label("Enter plays, P pauses and Q quits.", style: tui.Style { bold: true })
+  })
+}
