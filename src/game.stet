@@ -10,14 +10,30 @@ pub type Game {
   pub readonly go: Int = 1,
   pub readonly banked: Int = 0,
 }
+  claim 1 <= @go <= goes_in_a_game
+  // Nothing ever takes away what's banked.
+  claim every method { @banked >= old @banked }
 
 pub fn Game.new() -> Game { Game { routine: Routine.new(Turners.new()) } }
 
 pub fn Game.is_over(self) -> Bool { @go >= goes_in_a_game and @routine.outcome is not :playing }
 
-pub fn Game.press(edit self, move: Move) { @routine.press(move) }
+pub fn Game.press(edit self, move: Move) {
+  claim @banked == old @banked and @routine.outcome == old @routine.outcome
+
+  @routine.press(move)
+}
 
 pub fn Game.tick(edit self) {
+  // The tick that makes an exit clean banks all of the routine's points, and no other banks any.
+  claim if old @routine.outcome is :playing and @routine.outcome is :clean {
+    @banked == old @banked + @routine.steps.sum(step => step.points)
+  } else {
+    @banked == old @banked
+  }
+
+  claim if old @routine.outcome is not :playing { identical(self, old self) }
+
   if @routine.outcome is not :playing { return }
   @routine.tick()
   if @routine.outcome is :clean { @banked += @routine.points() }
@@ -28,6 +44,10 @@ fn after_rest(energy: Energy) -> Energy { full_energy - (full_energy - energy) /
 
 // Starts the next go, if this one has ended and wasn't the last.
 pub fn Game.next_go(edit self) {
+  // A new go starts with nothing at stake, so no points are banked twice.
+  claim @banked == old @banked
+  claim identical(self, old self) or (@routine.outcome is :playing and @routine.steps.is_empty())
+
   if @routine.outcome is :playing or @is_over() { return }
   @routine = Routine.new(Turners.new(after_rest(@routine.turners.energy)))
   @go += 1

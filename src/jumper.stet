@@ -20,6 +20,8 @@ pub type Jumper {
   pub readonly move: Move? = none,
   pub readonly elapsed: Size = 0,
 }
+  // No move outlasts its stated ticks, or carries the jumper into a turner.
+  claim if @move is some(move) { @elapsed < move.ticks and @landing(move).abs() <= last_spot }
 
 pub type Refusal = busy | no_room | not_inside | already_inside
 
@@ -45,6 +47,11 @@ pub fn Jumper.refusal(self, move: Move) -> Refusal? {
 }
 
 pub fn Jumper.start(edit self, move: Move) {
+  // A move starts from its first tick, and never cuts another short.
+  claim fails == ((old self).refusal(move) is not none)
+  claim if succeeds { old @move is none and @move == move and @elapsed == 0 }
+  claim if fails { self == old self }
+
   if @refusal(move) is some(reason) { fail reason }
   @move = move
   @elapsed = 0
@@ -52,6 +59,13 @@ pub fn Jumper.start(edit self, move: Move) {
 
 // Lets one tick pass, and returns the move that ended with it, if one did.
 pub fn Jumper.tick(edit self) -> Move? {
+  // A move goes on by one tick at a time, and ends on exactly its last.
+  claim match old @move {
+    some(move) if old @elapsed + 1 == move.ticks => result == move and @move is none
+    some(move) => result is none and @move == move and @elapsed == old @elapsed + 1
+    none => result is none and self == old self
+  }
+
   move = try @move
   if @elapsed + 1 < move.ticks {
     @elapsed += 1

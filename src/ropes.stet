@@ -31,6 +31,13 @@ pub fn Swing.radius(self, x: Along) -> Int {
   hand_radius + @bow * (half_span * half_span - x * x) / (half_span * half_span)
 }
 
+// The circle that the ropes sweep shrinks all the way from the middle to each turner.
+pub proof fn tighter_near_turners(swing: Swing, inner: Along, outer: Along) {
+  require inner.abs() <= outer.abs()
+  claim swing.radius(outer) <= swing.radius(inner)
+  claim if inner.abs() < outer.abs() { swing.radius(outer) < swing.radius(inner) }
+}
+
 pub fn nearest_dot(length: F64) -> Int { length.round().to_int() else panic("a length is finite") }
 
 // Where a rope is at `x`. A rope that would swing below the ground drags along it.

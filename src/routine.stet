@@ -45,6 +45,14 @@ pub fn Routine.points(self) -> Int { @steps.sum(step => step.points) }
 
 // Finds a dot that a rope and the body both fill.
 fn find_contact(swing: Swing, body: Set<Dot>) -> Contact? {
+  claim if result is some(contact) {
+    swing.dots(contact.rope).has(contact.dot) and body.has(contact.dot)
+  }
+
+  claim if result is none {
+    every rope: Rope { swing.dots(rope).all(dot => not body.has(dot)) }
+  }
+
   if swing.dots(:blue).first_where(dot => body.has(dot)) is some(dot) {
     return Contact { rope: :blue, dot }
   }
@@ -54,6 +62,11 @@ fn find_contact(swing: Swing, body: Set<Dot>) -> Contact? {
 
 // Starts a move, or keeps it for when the one that's nearly over has ended.
 pub fn Routine.press(edit self, move: Move) {
+  // A key can't trip the jumper, score, steer the turners or cut a move short.
+  claim @outcome == old @outcome and @steps == old @steps and @turners == old @turners
+  claim identical(@body, old @body)
+  claim if old @jumper.move is not none { @jumper == old @jumper }
+
   if @outcome is not :playing { return }
   if @jumper.move is some(current) and current.ticks - @jumper.elapsed <= early_key_ticks {
     @next_move = move
@@ -87,8 +100,17 @@ fn Routine.record(edit self, move: Move) {
 // Turns the ropes for one tick. If one meets the body, they stop right there, so the screen shows
 // the touch.
 fn Routine.sweep(edit self) -> Contact? {
+  claim result == find_contact(@turners.swing(), @body)
+  claim (@turners.pace - old @turners.pace).abs() <= 3
+  claim @jumper == old @jumper and @outcome == old @outcome
+
   var left = @turners.pace
   loop {
+    // A tick is too short for a second pass.
+    invariant 0 <= left <= turners.fastest_pace
+    invariant @turners.pace == old @turners.pace
+      or ((@turners.pace - old @turners.pace).abs() <= 3 and @turners.angle_to_pass() > left)
+
     contact = find_contact(@turners.swing(), @body)
     if contact is not none or left == 0 { return contact }
     step = min(left, sweep_step)
@@ -98,6 +120,33 @@ fn Routine.sweep(edit self) -> Contact? {
 }
 
 pub fn Routine.tick(edit self) {
+  claim if old @outcome is not :playing { identical(self, old self) }
+
+  // A trip is at a dot of both a rope and the body, as they're left for the screen to draw.
+  claim if old @outcome is :playing and @outcome is :tripped(contact) {
+    @turners.swing().dots(contact.rope).has(contact.dot) and @body.has(contact.dot)
+  }
+
+  // Without a trip, no rope is left touching the body.
+  claim if old @outcome is :playing and @outcome is not :tripped(_) {
+    every rope: Rope { @turners.swing().dots(rope).all(dot => not @body.has(dot)) }
+  }
+
+  // An exit is clean just when the run out reaches its last tick with no trip.
+  claim if old @outcome is :playing and @outcome is not :tripped(_) {
+    (@outcome is :clean)
+      == (old @jumper.move == :run_out and old @jumper.elapsed + 1 == Move.run_out.ticks)
+  }
+
+  // A move that has ticks left goes on by exactly one.
+  claim if old @outcome is :playing and old @jumper.move is some(move) {
+    if old @jumper.elapsed + 1 < move.ticks {
+      @jumper.move == move and @jumper.elapsed == old @jumper.elapsed + 1
+    }
+  }
+
+  claim (@turners.pace - old @turners.pace).abs() <= 3
+
   if @outcome is not :playing { return }
   @clock += 1
   ended = @jumper.tick()

@@ -25,6 +25,7 @@ pub type Turners {
   // The pace that each recent jump called for, oldest first.
   asked: List<Pace> = [],
 }
+  claim @asked.size <= jumps_remembered
 
 // Tired turners can't keep up a fast pace.
 fn top_pace(energy: Energy) -> Pace { 70 + (fastest_pace - 70) * energy / full_energy }
@@ -44,6 +45,11 @@ pub fn Turners.angle_to_pass(self) -> Int { half_turn - @angle % half_turn }
 
 // The pace that the turners are working toward.
 pub fn Turners.target_pace(self) -> Pace {
+  // They never hurry unless a recent jump called for it, and never drag unless one called for that
+  // or they're too tired.
+  claim result <= @pace or @asked.any(pace => pace >= result)
+  claim result >= @pace or result == top_pace(@energy) or @asked.any(pace => pace <= result)
+
   wanted = if @asked.is_empty() { @pace } else { @asked.sum() / @asked.size }
   min(wanted, top_pace(@energy))
 }
@@ -52,6 +58,19 @@ pub fn Turners.target_pace(self) -> Pace {
 // when it's for a jumper, so watching the ropes is free.
 pub fn Turners.turn(edit self, angle: Int, has_jumper: Bool) -> Bool {
   require 0 <= angle < half_turn
+
+  // The pace changes only at a pass, by at most 3, and moves toward the target without passing it.
+  claim result == (angle >= (old self).angle_to_pass())
+  claim (@pace - old @pace).abs() <= if result { 3 } else { 0 }
+  claim old @pace <= @pace <= (old self).target_pace()
+    or (old self).target_pace() <= @pace <= old @pace
+  claim if result and old @pace != (old self).target_pace() { @pace != old @pace }
+  claim if result {
+    @angle_to_pass() == (old self).angle_to_pass() - angle + half_turn
+  }
+
+  claim if not result { @angle_to_pass() == (old self).angle_to_pass() - angle }
+  claim @asked == old @asked and @energy <= old @energy
 
   has_passed = angle >= @angle_to_pass()
   @angle = (@angle + angle) % full_turn
@@ -67,6 +86,8 @@ pub fn Turners.turn(edit self, angle: Int, has_jumper: Bool) -> Bool {
 // `late` is how many ticks after the rope's pass it peaked. The gap gives the jumper's rhythm, and
 // a third of the lateness is added to bring the ropes back under the middle of the jumps.
 pub fn Turners.watch_jump(edit self, gap: Int?, late: Int) {
+  claim @pace == old @pace and @swing() == (old self).swing()
+
   thirds_of_ticks = late + if gap is some(ticks) { 3 * ticks } else { 3 * half_turn / @pace }
   pace = (3 * half_turn + thirds_of_ticks / 2) / max(thirds_of_ticks, 1)
   @asked.push(pace.clamp(slowest_pace, fastest_pace))
