@@ -154,3 +154,20 @@ test "a hop that no rope goes under scores nothing" {
   perform(edit routine, :hop)
   expect routine.outcome is :playing and routine.steps.size == 2 and routine.points() == 0
 }
+
+test "however a trick is timed, no rope slips past a jumper who's on the ground" {
+  var routine = Routine.new(Turners.new(each(700, 1000)))
+  enter_at(edit routine, each(-3, 0, 1))
+  move = each(Move.hop, Move.hop_right, Move.turn, Move.handspring)
+  wait(edit routine, each(0..15))
+  routine.press(move)
+  for _ in 0..move.ticks + 30 {
+    rope = helpers.next_rope(routine)
+    routine.tick()
+    if routine.outcome is :playing and helpers.next_rope(routine) != rope {
+      expect routine.body.all(dot => dot.y > 0)
+    }
+  }
+
+  expect routine.outcome is :tripped(_)
+}

@@ -1,4 +1,6 @@
+import ./figure
 import ./helpers { enter_at, perform_in_time }
+import ./jumper { Jumper }
 import ./moves { Move }
 import ./turners { Turners }
 
@@ -59,5 +61,35 @@ test "every dot that could cause a trip is on the screen" {
     if routine.body.any(part => part.x == dot.x) {
       expect color_at(frame, 2 * end_left + end_middle + dot.z, dot.y) is not none
     }
+  }
+}
+
+// Does a move with no ropes to trip on, and checks each tick of it.
+fn expect_in_view(edit jumper: Jumper, move: Move) {
+  jumper.start(move)
+  swing = Turners.new().swing()
+  for _ in 0..move.ticks {
+    _ = jumper.tick()
+    body = figure.body(jumper)
+    expect side_view(swing, body) succeeds
+    expect end_view(swing, body) succeeds
+  }
+}
+
+test "every move fits in both views, from every spot and facing either way" {
+  var jumper = Jumper.new()
+  spot = each(-3..=3)
+  for _ in 0..spot.abs() {
+    expect_in_view(edit jumper, if spot < 0 { :hop_left } else { :hop_right })
+  }
+
+  expect_in_view(edit jumper, :run_in)
+  for _ in 0..2 {
+    for move in Move.all {
+      var trial = copy jumper
+      if trial.refusal(move) is none { expect_in_view(edit trial, move) }
+    }
+
+    expect_in_view(edit jumper, :turn)
   }
 }
