@@ -11,3 +11,15 @@
 4. My points are banked by a clean exit and by nothing else, and a trip never costs me what's banked.
 5. There's never more room near a turner than there is nearer the middle.
 6. At the start of every go, every spot has a way in and out. The middle has a way out however tired the turners get.
+
+## Other rules
+- A rope trips only where it shares a dot with the body in all three dimensions. In one view alone, it may be passing in front or behind. At a trip the ropes stop at the touch, which is drawn in red.
+- A trick scores only if a rope passed under it, and only once it has ended. The spot where it lands sets the multiplier.
+- A side hop counts as the same trick whichever way it goes. A trick that scored nothing doesn't break a repeat.
+- A key in the last 5 ticks of a move starts its move as that one ends, if it's allowed there. An earlier key is refused, with a notice.
+- Outside the ropes, only side hops and the run in are allowed. A handspring or a side hop that would end past the last spot is refused.
+- The colors for the run in and the run out are advice. Any way through that touches no rope counts.
+- Every go starts at a pace of 80, and the pace stays between 60 and 110. The turners aim for the average that the last three jumps called for. A jump calls for the time since the one before, plus a third of its lateness.
+- Each pass with the jumper in costs the turners energy, and more at a fast pace. Waiting outside costs none. With none left, their top pace is 70.
+- Between goes, the turners get back two thirds of the energy that they're missing.
+- A terminal smaller than 80 by 24 pauses the game. On a larger one, it's centered and not scaled.
