@@ -138,10 +138,12 @@ pub fn Routine.tick(edit self) {
       == (old @jumper.move == :run_out and old @jumper.elapsed + 1 == Move.run_out.ticks)
   }
 
-  // A move that has ticks left goes on by exactly one.
+  // A move that has ticks left goes on by exactly one, and any other ends.
   claim if old @outcome is :playing and old @jumper.move is some(move) {
     if old @jumper.elapsed + 1 < move.ticks {
       @jumper.move == move and @jumper.elapsed == old @jumper.elapsed + 1
+    } else {
+      @jumper.elapsed == 0 and (@jumper.move is none or @jumper.move == old @next_move)
     }
   }
 
