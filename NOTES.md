@@ -13,7 +13,7 @@
 6. At the start of every go, every spot has a way in and out. The middle has a way out however tired the turners get.
 
 ## Other rules
-- A rope trips only where it shares a dot with the body in all three dimensions. In one view alone, it may be passing in front or behind. At a trip the ropes stop at the touch, which is drawn in red.
+- A rope trips only where it shares a dot with the body in all three dimensions. In one view alone, it may be passing in front or behind. In each tick the body moves first and then the ropes, both a dot at a time. At a trip they stop at the touch, which is drawn in red.
 - A trick scores only if a rope passed under it, and only once it has ended. The spot where it lands sets the multiplier.
 - A side hop counts as the same trick whichever way it goes. A trick that scored nothing doesn't break a repeat.
 - A key in the last 5 ticks of a move starts its move as that one ends, if it's allowed there. An earlier key is refused, with a notice.

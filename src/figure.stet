@@ -144,35 +144,72 @@ fn position(jumper: Jumper) -> (F64, F64) {
   }
 }
 
-// The dots that the jumper fills. The lowest is on the ground, except during a leap.
-pub fn body(jumper: Jumper) -> Set<Dot> {
+// The skeleton's points as dots, in the same order for every pose. The lowest is on the ground,
+// except during a leap.
+pub fn corners(jumper: Jumper) -> List<Dot> {
   posed = pose(jumper)
   (x, z) = position(jumper)
   spin = posed.spin + if jumper.facing is :left { 180.0 } else { 0.0 }
-  corners = posed.skeleton().map(joint => {
+  points = posed.skeleton().map(joint => {
     (up, forward) = rotated(joint.up, joint.forward, posed.flip)
     (along, across) = rotated(forward, joint.side, spin)
     Dot { x: nearest_dot(x + along - 0.49), y: nearest_dot(up), z: nearest_dot(z + across - 0.49) }
   })
 
-  lowest = corners.map(dot => dot.y).min() else panic("a skeleton has points")
+  lowest = points.map(dot => dot.y).min() else panic("a skeleton has points")
   lift = if jumper.move is some(move) {
     nearest_dot(F64(move.height) * rise(move, jumper.elapsed))
   } else {
     0
   }
 
-  // Each point of the skeleton is fleshed out to a cube of two dots each way.
+  points.map(dot => Dot { ..dot, y: dot.y - lowest + lift })
+}
+
+// Each point of the skeleton is fleshed out to a cube of two dots each way.
+fn fleshed_out(points: [Dot]) -> Set<Dot> {
   var dots = Set<Dot>()
-  for corner in corners {
+  for corner in points {
     for part in 0..8 {
-      dots.add(Dot {
-        x: corner.x + part % 2,
-        y: corner.y + part / 2 % 2 - lowest + lift,
-        z: corner.z + part / 4,
-      })
+      dots.add(Dot { x: corner.x + part % 2, y: corner.y + part / 2 % 2, z: corner.z + part / 4 })
     }
   }
 
   dots
+}
+
+// The dots that the jumper fills.
+pub fn body(jumper: Jumper) -> Set<Dot> { fleshed_out(corners(jumper)) }
+
+// How the skeleton moves in one tick. A foot can travel further than it's thick, so the way is cut
+// into stages that move no point by more than a dot.
+pub type Motion { from: List<Dot>, to: List<Dot> }
+
+pub fn Motion.new(from: Jumper, to: Jumper) -> Motion {
+  Motion { from: corners(from), to: corners(to) }
+}
+
+pub fn Motion.stages(self) -> Int {
+  var most = 0
+  for at, start in @from {
+    end = @to[at]
+    for distance in [end.x - start.x, end.y - start.y, end.z - start.z] {
+      most = max(most, distance.abs())
+    }
+  }
+
+  most
+}
+
+// The body after `stage` of the motion's stages.
+pub fn Motion.body_at(self, stage: Int) -> Set<Dot> {
+  part = F64(stage) / F64(@stages())
+  fleshed_out(List.filled_by(@from.size, at => {
+    (start, end) = (@from[at], @to[at])
+    Dot {
+      x: start.x + nearest_dot(F64(end.x - start.x) * part),
+      y: start.y + nearest_dot(F64(end.y - start.y) * part),
+      z: start.z + nearest_dot(F64(end.z - start.z) * part),
+    }
+  }))
 }

@@ -1,7 +1,9 @@
-// A player with good timing, for the tests.
+// A player with good timing, and jumpers and turners in any state, for the tests.
+import ./jumper { Jumper }
 import ./moves { Move, air_ticks }
 import ./ropes { Rope, half_turn }
 import ./routine { Routine }
+import ./turners { Energy, Turners }
 
 pub fn wait(edit routine: Routine, ticks: Int) {
   for _ in 0..ticks { routine.tick() }
@@ -50,4 +52,52 @@ pub fn next_rope(routine: Routine) -> Rope {
 pub fn leave(edit routine: Routine) {
   if next_rope(routine) is :orange { perform_in_time(edit routine, :hop) }
   perform_in_time(edit routine, :run_out)
+}
+
+// Does a whole move, with no ropes to trip on.
+fn finish(edit jumper: Jumper, move: Move) {
+  jumper.start(move)
+  while jumper.tick() is none {}
+}
+
+// Every way to stand at `spot`, which is outside the ropes or inside them, facing either way.
+pub fn stances_at(spot: Int) -> List<Jumper> {
+  var found = List<Jumper>(), jumper = Jumper.new()
+  for _ in 0..spot.abs() {
+    finish(edit jumper, if spot < 0 { :hop_left } else { :hop_right })
+  }
+
+  found.push(jumper)
+  for move in [Move.run_in, Move.turn] {
+    finish(edit jumper, move)
+    found.push(jumper)
+  }
+
+  found
+}
+
+// Turners who have settled at `pace`, or as near to it as their energy allows.
+pub fn settled_turners(energy: Energy, pace: Int) -> Turners {
+  var turners = Turners.new(energy)
+
+  // Their last three jumps are made quicker, a third of a tick at a time, until they call for it.
+  for total in reverse 140..=270 {
+    for thirds in [total / 3, (total + 1) / 3, (total + 2) / 3] {
+      turners.watch_jump(gap: thirds / 3, late: thirds % 3)
+    }
+
+    if turners.target_pace() >= pace { break }
+  }
+
+  while turners.pace != turners.target_pace() { _ = turners.turn(half_turn / 2, has_jumper: false) }
+  turners
+}
+
+// The same turners, once they've turned the ropes on to `angle` with nobody in them.
+pub fn turned_to(take turners: Turners, angle: Int) -> Turners {
+  loop {
+    left = (angle - turners.swing().angle).floor_mod(2 * half_turn)
+    if left == 0 { return turners }
+    _ = turners.turn(min(left, half_turn - 1), has_jumper: false)
+  }
 }

@@ -1,5 +1,5 @@
 // One go at the ropes, from waiting outside them to a trip or a clean exit.
-import ./figure
+import ./figure { Motion }
 import ./jumper { Jumper }
 import ./moves { Move, air_ticks }
 import ./ropes { Dot, Rope, Swing }
@@ -58,6 +58,18 @@ fn find_contact(swing: Swing, body: Set<Dot>) -> Contact? {
   }
 
   Contact { rope: :orange, dot: try swing.dots(:orange).first_where(dot => body.has(dot)) }
+}
+
+// Moves the body on by one tick. If it meets a rope on the way, it stops right there, so the screen
+// shows the touch.
+fn moved_body(from: Jumper, to: Jumper, swing: Swing) -> Set<Dot> {
+  motion = Motion.new(from, to)
+  for stage in 1..motion.stages() {
+    body = motion.body_at(stage)
+    if find_contact(swing, body) is not none { return body }
+  }
+
+  figure.body(to)
 }
 
 // Starts a move, or keeps it for when the one that's nearly over has ended.
@@ -151,8 +163,9 @@ pub fn Routine.tick(edit self) {
 
   if @outcome is not :playing { return }
   @clock += 1
+  was = @jumper
   ended = @jumper.tick()
-  @body = figure.body(@jumper)
+  @body = moved_body(was, @jumper, @turners.swing())
   if @sweep() is some(contact) {
     @outcome = :tripped(contact)
     return

@@ -1,4 +1,5 @@
-import ./helpers { enter_at, is_time_for, leave, perform, perform_in_time, wait }
+import ./helpers { enter_at, is_time_for, leave, perform, perform_in_time, turned_to, wait }
+import ./turners { fastest_pace }
 
 fn fresh() -> Routine { Routine.new(Turners.new()) }
 
@@ -170,4 +171,125 @@ test "however a trick is timed, no rope slips past a jumper who's on the ground"
   }
 
   expect routine.outcome is :tripped(_)
+}
+
+// A go that has come to this jumper and these turners.
+fn go_with(jumper: Jumper, turners: Turners) -> Routine {
+  Routine { jumper, body: figure.body(jumper), turners }
+}
+
+// The jumper before each tick of every move that can start at `spot`.
+fn moments_at(spot: Int) -> List<Jumper> {
+  var found = List<Jumper>()
+  for stance in helpers.stances_at(spot) {
+    for move in Move.all.filter(move => stance.refusal(move) is none) {
+      var jumper = stance
+      jumper.start(move)
+      for _ in 0..move.ticks {
+        found.push(jumper)
+        _ = jumper.tick()
+      }
+    }
+  }
+
+  found
+}
+
+// Where a point is, seen from the end: how many dots outside the blue rope's circle, and at which
+// of that rope's angles. This uses neither the rope's dots nor the body's.
+data Bearing { outside: F64, angle: Int }
+
+// Finds the middle of a piece of the skeleton, when it's `part` of the way from one dot to another.
+fn bearing(from: Dot, to: Dot, part: F64, swing: Swing) -> Bearing {
+  x = F64(from.x) + F64(to.x - from.x) * part + 0.5
+  down = F64(ropes.hand_height) - (F64(from.y) + F64(to.y - from.y) * part + 0.5)
+  z = F64(from.z) + F64(to.z - from.z) * part + 0.5
+  radius = 3.0 + F64(swing.bow) / 100.0 * (1.0 - (x / F64(ropes.half_span)).powi(2))
+  Bearing {
+    outside: (down * down + z * z).sqrt() - radius,
+    angle: ropes.nearest_dot(10.0 * z.atan2(down).to_degrees()),
+  }
+}
+
+// The ropes' angle when `rope` is where the blue one is at `angle`.
+fn angle_for(rope: Rope, angle: Int) -> Int {
+  if rope is :blue { angle } else { ropes.half_turn - angle }
+}
+
+// Lists the skeleton's points before and after the jumper's next tick.
+fn next_motion(take jumper: Jumper) -> List<(Dot, Dot)> {
+  before = figure.corners(jumper)
+  _ = jumper.tick()
+  after = figure.corners(jumper)
+  List.filled_by(before.size, at => (before[at], after[at]))
+}
+
+test "no part of the body moves through a rope, on any tick of any move from any spot" {
+  set_time_limit(120s)
+  turners = Turners.new(each(0, 500, 1000))
+  var tried = 0
+  for jumper in moments_at(each(-3..=3)) {
+    // A rope is put wherever some point crosses the ropes' circle during this tick.
+    var crossings = Set<Int>()
+    for (from, to) in next_motion(jumper) {
+      starts_inside = bearing(from, to, 0.0, turners.swing()).outside < 0.0
+      if starts_inside == (bearing(from, to, 1.0, turners.swing()).outside < 0.0) { continue }
+      for step in 1..=32 {
+        here = bearing(from, to, F64(step) / 32.0, turners.swing())
+        if starts_inside != (here.outside < 0.0) {
+          crossings.add(here.angle)
+          break
+        }
+      }
+    }
+
+    for angle in crossings {
+      tried += 1
+      var routine = go_with(jumper, turned_to(turners, angle_for(Rope.all[tried % 2], angle)))
+      if find_contact(routine.turners.swing(), routine.body) is not none { continue }
+      routine.tick()
+      expect routine.outcome is :tripped(_)
+    }
+  }
+
+  expect tried > 100
+}
+
+test "no rope swings through a part of the body, on any tick of any move from any spot" {
+  set_time_limit(120s)
+  turners = helpers.settled_turners(each(0, 500, 1000), fastest_pace)
+  var tried = 0
+  for jumper in moments_at(each(-3..=3)) {
+    // A rope is sent past each point that ends this tick on the ropes' circle.
+    var in_the_way = Set<Int>()
+    for (from, to) in next_motion(jumper) {
+      here = bearing(from, to, 1.0, turners.swing())
+      if here.outside.abs() < 0.5 { in_the_way.add(here.angle) }
+    }
+
+    for angle in in_the_way {
+      tried += 1
+      start = angle_for(Rope.all[tried % 2], angle) - tried * 7 % turners.pace
+      var routine = go_with(jumper, turned_to(turners, start))
+      routine.tick()
+      expect routine.outcome is :tripped(_)
+    }
+  }
+
+  expect tried > 100
+}
+
+test "a shin that would skip over a rope between two ticks trips on it" {
+  var routine = fresh()
+  for _ in 0..3 { perform(edit routine, :hop_left) }
+  wait(edit routine, 9)
+  routine.press(:run_in)
+  wait(edit routine, 13)
+  swing = routine.turners.swing()
+  routine.tick()
+  expect routine.outcome is :tripped(contact) and routine.body.has(contact.dot)
+
+  // The ropes haven't moved, and the body has stopped short of a pose that's clear of them.
+  expect routine.turners.swing() == swing
+  expect find_contact(swing, figure.body(routine.jumper)) is none
 }
