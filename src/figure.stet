@@ -213,3 +213,7 @@ pub fn Motion.body_at(self, stage: Int) -> Set<Dot> {
     }
   }))
 }
+
+pub spec fn Motion.passes_through(self, body: Set<Dot>) -> Bool {
+  any stage in 1..@stages() { identical(body, @body_at(stage)) }
+}

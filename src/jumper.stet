@@ -22,6 +22,7 @@ pub type Jumper {
 }
   // No move outlasts its stated ticks, or carries the jumper into a turner.
   claim if @move is some(move) { @elapsed < move.ticks and @landing(move).abs() <= last_spot }
+  claim if @move is none { @elapsed == 0 }
 
 pub type Refusal = busy | no_room | not_inside | already_inside
 
@@ -35,6 +36,11 @@ pub fn Jumper.landing(self, move: Move) -> Int {
     :handspring => @spot + 2 * @facing.sign
     :run_in | :run_out | :hop | :turn => @spot
   }
+}
+
+// A move doesn't show until its first tick has passed.
+pub spec fn Jumper.as_seen(self) -> Jumper {
+  if @elapsed == 0 { Jumper { ..self, move: none } } else { self }
 }
 
 // Says why `move` can't start now. Outside the ropes, side hops choose where to go in.
@@ -51,6 +57,7 @@ pub fn Jumper.start(edit self, move: Move) {
   claim fails == ((old self).refusal(move) is not none)
   claim if succeeds { old @move is none and @move == move and @elapsed == 0 }
   claim if fails { self == old self }
+  claim @as_seen() == (old self).as_seen()
 
   if @refusal(move) is some(reason) { fail reason }
   @move = move
@@ -81,4 +88,11 @@ pub fn Jumper.tick(edit self) -> Move? {
   @move = none
   @elapsed = 0
   move
+}
+
+// For claims, which can't call a method that edits.
+pub fn Jumper.after_tick(self) -> Jumper {
+  var next = self
+  _ = next.tick()
+  next
 }

@@ -34,6 +34,12 @@ pub type Routine {
   lateness: List<Int> = [],
   next_move: Move? = none,
 }
+  // The body is that of the jumper as they are now, unless a trip has stopped it on the way there.
+  claim @outcome is :tripped(_) or identical(@body, figure.body(@jumper.as_seen()))
+  // A trip is at a dot of both a rope and the body, for as long as they're left on the screen.
+  claim if @outcome is :tripped(contact) {
+    @turners.swing().dots(contact.rope).has(contact.dot) and @body.has(contact.dot)
+  }
 
 pub fn Routine.new(turners: Turners) -> Routine {
   jumper = Jumper.new()
@@ -60,16 +66,24 @@ fn find_contact(swing: Swing, body: Set<Dot>) -> Contact? {
   Contact { rope: :orange, dot: try swing.dots(:orange).first_where(dot => body.has(dot)) }
 }
 
-// Moves the body on by one tick. If it meets a rope on the way, it stops right there, so the screen
-// shows the touch.
-fn moved_body(from: Jumper, to: Jumper, swing: Swing) -> Set<Dot> {
-  motion = Motion.new(from, to)
-  for stage in 1..motion.stages() {
-    body = motion.body_at(stage)
-    if find_contact(swing, body) is not none { return body }
+// Finds where the body first meets a rope on its way to its next pose, and how it looks there.
+fn find_contact_on_the_way(swing: Swing, motion: Motion) -> (Contact, Set<Dot>)? {
+  claim if result is some((contact, body)) {
+    find_contact(swing, body) == contact and motion.passes_through(body)
   }
 
-  figure.body(to)
+  claim if result is none { is_clear_on_the_way(swing, motion) }
+
+  for stage in 1..motion.stages() {
+    body = motion.body_at(stage)
+    if find_contact(swing, body) is some(contact) { return (contact, body) }
+  }
+
+  none
+}
+
+spec fn is_clear_on_the_way(swing: Swing, motion: Motion) -> Bool {
+  every stage in 1..motion.stages() { find_contact(swing, motion.body_at(stage)) is none }
 }
 
 // Starts a move, or keeps it for when the one that's nearly over has ended.
@@ -144,6 +158,18 @@ pub fn Routine.tick(edit self) {
     every rope: Rope { @turners.swing().dots(rope).all(dot => not @body.has(dot)) }
   }
 
+  // The body that trips is the jumper's new pose, or one on the way to it from the last. Without a
+  // trip, none of those met a rope.
+  claim if old @outcome is :playing {
+    next = (old @jumper).after_tick()
+    motion = Motion.new(old @jumper, next)
+    if @outcome is :tripped(_) {
+      @jumper == next and (identical(@body, figure.body(next)) or motion.passes_through(@body))
+    } else {
+      @jumper.as_seen() == next and is_clear_on_the_way((old @turners).swing(), motion)
+    }
+  }
+
   // An exit is clean just when the run out reaches its last tick with no trip.
   claim if old @outcome is :playing and @outcome is not :tripped(_) {
     (@outcome is :clean)
@@ -165,7 +191,13 @@ pub fn Routine.tick(edit self) {
   @clock += 1
   was = @jumper
   ended = @jumper.tick()
-  @body = moved_body(was, @jumper, @turners.swing())
+  if find_contact_on_the_way(@turners.swing(), Motion.new(was, @jumper)) is some((contact, body)) {
+    // The body stops right there, so the screen shows the touch.
+    (@outcome, @body) = (:tripped(contact), body)
+    return
+  }
+
+  @body = figure.body(@jumper)
   if @sweep() is some(contact) {
     @outcome = :tripped(contact)
     return
