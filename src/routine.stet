@@ -93,6 +93,17 @@ pub fn Routine.press(edit self, move: Move) {
   claim identical(@body, old @body)
   claim if old @jumper.move is not none { @jumper == old @jumper }
 
+  // A key is kept in a move's last 5 ticks. At any other time it starts its move, or is refused.
+  claim if old @outcome is not :playing {
+    succeeds and identical(self, old self)
+  } else if old @jumper.move is some(current) and old @jumper.elapsed >= current.ticks - 5 {
+    succeeds and @next_move == move
+  } else if (old @jumper).refusal(move) is none {
+    succeeds and @jumper.move == move and @jumper.elapsed == 0 and @next_move == old @next_move
+  } else {
+    fails and identical(self, old self)
+  }
+
   if @outcome is not :playing { return }
   if @jumper.move is some(current) and current.ticks - @jumper.elapsed <= early_key_ticks {
     @next_move = move
@@ -182,6 +193,18 @@ pub fn Routine.tick(edit self) {
       @jumper.move == move and @jumper.elapsed == old @jumper.elapsed + 1
     } else {
       @jumper.elapsed == 0 and (@jumper.move is none or @jumper.move == old @next_move)
+    }
+  }
+
+  // No move starts by itself. A key that was kept waits for the move to end, and is then used up.
+  claim if old @outcome is :playing and @outcome is :playing {
+    landed = (old @jumper).after_tick()
+    if old @jumper.move is none or landed.move is not none {
+      @jumper == landed and @next_move == old @next_move
+    } else if old @next_move is some(next) and landed.refusal(next) is none {
+      @jumper.move == next and @next_move is none
+    } else {
+      @jumper.move is none and @next_move is none
     }
   }
 

@@ -94,6 +94,26 @@ test "a key near the end of a move waits for it, and an earlier one is refused" 
   expect routine.jumper.move == :turn and routine.jumper.elapsed == 0
 }
 
+test "a key that was kept starts its move only once" {
+  var routine = fresh()
+  routine.press(:hop_left)
+  wait(edit routine, Move.hop_left.ticks - 1)
+  routine.press(:hop_left)
+  wait(edit routine, 60)
+  expect routine.jumper.spot == -2 and routine.jumper.move is none
+}
+
+test "a kept key that isn't allowed where the jumper lands is dropped for good" {
+  var routine = fresh()
+  routine.press(:hop_left)
+  wait(edit routine, Move.hop_left.ticks - 1)
+  routine.press(:hop)
+  routine.tick()
+  expect routine.jumper.move is none
+  perform_in_time(edit routine, :run_in)
+  expect routine.jumper.is_inside and routine.jumper.move is none
+}
+
 // The pace after ten hops that are each `late` ticks late.
 fn pace_after_hops(late: Int) -> Int {
   var routine = inside_at(0)
