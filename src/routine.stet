@@ -113,7 +113,7 @@ pub fn Routine.press(edit self, move: Move) {
 }
 
 // Whether the jumper is between the ropes, or on the way there.
-fn Routine.is_jumping(self) -> Bool { @jumper.is_inside or @jumper.move == :run_in }
+pub fn Routine.is_jumping(self) -> Bool { @jumper.is_inside or @jumper.move == :run_in }
 
 // A rope has just passed the bottom. If that was under a leap, the turners take note.
 fn Routine.note_pass(edit self) {

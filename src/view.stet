@@ -31,9 +31,9 @@ fn is_letter_pressed(lower: Char) -> Bool {
   ui.is_pressed(:char(lower)) or ui.is_pressed(:char(lower.upper_ascii()))
 }
 
-fn pressed_move(is_inside: Bool) -> Move? {
+fn pressed_move(is_jumping: Bool) -> Move? {
   if ui.is_pressed(:enter) {
-    return if is_inside { :run_out } else { :run_in }
+    return if is_jumping { :run_out } else { :run_in }
   }
 
   if ui.is_pressed(:char(' ')) { return :hop }
@@ -89,7 +89,7 @@ fn show_timing(app: App) {
 
 fn play(edit app: App) {
   if ui.every("tick", tick_time) { app.tick() }
-  if pressed_move(app.game.routine.jumper.is_inside) is some(move) { app.press(move) }
+  if pressed_move(app.game.routine.is_jumping()) is some(move) { app.press(move) }
   if is_letter_pressed('n') { app.carry_on() }
   if is_letter_pressed('p') { app.is_paused = true }
   if app.game.routine.outcome is :clean { show_timing(app) } else { show_ropes(app) }

@@ -57,6 +57,16 @@ test "each key starts its move" {
   expect player.app.game.routine.jumper.move == move
 }
 
+test "Enter in the last ticks of the run in starts the run out" {
+  var player = Player {}
+  while not helpers.is_time_for(player.app.game.routine, :run_in, late: 3) { player.wait(1) }
+  player.press("\r")
+  player.wait(Move.run_in.ticks - 1)
+  player.press("\r")
+  player.wait(1)
+  expect player.app.game.routine.jumper.move == :run_out
+}
+
 test "a game goes from a clean exit through two trips to a new game, which keeps the best score" {
   var player = Player {}
   player.play([("\r", :run_in), (" ", :hop), ("t", :turn)])
