@@ -43,6 +43,13 @@ pub spec fn Jumper.as_seen(self) -> Jumper {
   if @elapsed == 0 { Jumper { ..self, move: none } } else { self }
 }
 
+// Whether the jumper is between the takeoff and the landing of a leap.
+pub spec fn Jumper.is_in_the_air(self) -> Bool {
+  move = @move else return false
+  into_leap = @elapsed - move.takeoff
+  0 < into_leap < 12 or (move is :handspring and 20 < into_leap < 32)
+}
+
 // Says why `move` can't start now. Outside the ropes, side hops choose where to go in.
 pub fn Jumper.refusal(self, move: Move) -> Refusal? {
   if @move is not none { return :busy }

@@ -4,7 +4,7 @@ import ./jumper { Jumper }
 import ./moves { Move, air_ticks }
 import ./ropes { Dot, Rope, Swing }
 import ./scoring
-import ./turners { Pace, Turners }
+import ./turners { Pace, Turners, has_one_more_jump }
 
 pub data Contact { rope: Rope, dot: Dot }
 
@@ -134,19 +134,61 @@ fn Routine.record(edit self, move: Move) {
   @steps.push(Step { move, started: @clock - move.ticks, lateness, pace: @turners.pace, points })
 }
 
+// Whether a rope has passed the bottom between two states of the turners, at most a tick apart.
+spec fn has_passed(before: Turners, after: Turners) -> Bool {
+  (before.swing().angle < ropes.half_turn) != (after.swing().angle < ropes.half_turn)
+}
+
+// The pace changes only at a pass. It then goes 1 to 3 nearer to the target that the turners had
+// before that pass, unless it's there already.
+spec fn is_gradual(before: Turners, after: Turners) -> Bool {
+  (pace, target) = (before.pace, before.target_pace())
+  if not has_passed(before, after) or pace == target {
+    after.pace == pace
+  } else if pace < target {
+    pace < after.pace <= min(pace + 3, target)
+  } else {
+    max(pace - 3, target) <= after.pace < pace
+  }
+}
+
+// The turners tire just when a rope passes with the jumper in, and they remember a jump just when
+// the jumper is also in the air.
+spec fn follows_jumper(before: Turners, after: Turners, jumper: Jumper) -> Bool {
+  is_for_jumper = has_passed(before, after) and (jumper.is_inside or jumper.move == :run_in)
+  is_energy_right = if is_for_jumper and before.energy > 0 {
+    after.energy < before.energy
+  } else {
+    after.energy == before.energy
+  }
+
+  is_memory_right = if is_for_jumper and jumper.is_in_the_air() {
+    has_one_more_jump(before.asked, after.asked)
+  } else {
+    after.asked == before.asked
+  }
+
+  is_energy_right and is_memory_right
+}
+
 // Turns the ropes for one tick. If one meets the body, they stop right there, so the screen shows
 // the touch.
 fn Routine.sweep(edit self) -> Contact? {
   claim result == find_contact(@turners.swing(), @body)
-  claim (@turners.pace - old @turners.pace).abs() <= 3
+  claim is_gradual(old @turners, @turners) and follows_jumper(old @turners, @turners, @jumper)
+  claim if result is none {
+    @turners.swing().angle == ((old @turners).swing().angle + old @turners.pace) % ropes.full_turn
+  }
+
   claim @jumper == old @jumper and @outcome == old @outcome
 
   var left = @turners.pace
   loop {
     // A tick is too short for a second pass.
-    invariant 0 <= left <= turners.fastest_pace
-    invariant @turners.pace == old @turners.pace
-      or ((@turners.pace - old @turners.pace).abs() <= 3 and @turners.angle_to_pass() > left)
+    invariant 0 <= left <= old @turners.pace
+    invariant @turners.swing().angle
+      == ((old @turners).swing().angle + old @turners.pace - left) % ropes.full_turn
+    invariant is_gradual(old @turners, @turners) and follows_jumper(old @turners, @turners, @jumper)
 
     contact = find_contact(@turners.swing(), @body)
     if contact is not none or left == 0 { return contact }
@@ -208,7 +250,14 @@ pub fn Routine.tick(edit self) {
     }
   }
 
+  // Unless a trip stops them, the ropes turn by just the pace that was shown.
+  claim if old @outcome is :playing and @outcome is not :tripped(_) {
+    @turners.swing().angle == ((old @turners).swing().angle + old @turners.pace) % ropes.full_turn
+  }
+
   claim (@turners.pace - old @turners.pace).abs() <= 3
+  claim is_gradual(old @turners, @turners)
+  claim follows_jumper(old @turners, @turners, @jumper.as_seen())
 
   if @outcome is not :playing { return }
   @clock += 1
@@ -226,6 +275,7 @@ pub fn Routine.tick(edit self) {
     return
   }
 
+  prove every rope: Rope { @turners.swing().dots(rope).all(dot => not @body.has(dot)) }
   move = ended else return
   if @jumper.is_inside or move is :run_out { @record(move) }
   if move is :run_out {

@@ -23,14 +23,18 @@ pub type Turners {
   pub readonly energy: Energy,
   angle: Angle = 0,
   // The pace that each recent jump called for, oldest first.
-  asked: List<Pace> = [],
+  pub readonly asked: List<Pace> = [],
 }
   claim @asked.size <= jumps_remembered
+  // They're never more than one pass's tiring above the pace that they can keep up.
+  claim @pace <= top_pace(@energy) + 1
 
 // Tired turners can't keep up a fast pace.
 fn top_pace(energy: Energy) -> Pace { 70 + (fastest_pace - 70) * energy / full_energy }
 
 pub fn Turners.new(energy: Energy = full_energy) -> Turners {
+  claim result.energy == energy and result.asked.is_empty()
+
   Turners { pace: min(starting_pace, top_pace(energy)), energy }
 }
 
@@ -49,6 +53,13 @@ pub fn Turners.target_pace(self) -> Pace {
   // or they're too tired.
   claim result <= @pace or @asked.any(pace => pace >= result)
   claim result >= @pace or result == top_pace(@energy) or @asked.any(pace => pace <= result)
+
+  // They aim for the average of the jumps that they remember, as far as their energy allows.
+  claim if @asked.is_empty() {
+    result == min(@pace, top_pace(@energy))
+  } else {
+    result == min(@asked.sum() / @asked.size, top_pace(@energy))
+  }
 
   wanted = if @asked.is_empty() { @pace } else { @asked.sum() / @asked.size }
   min(wanted, top_pace(@energy))
@@ -70,7 +81,14 @@ pub fn Turners.turn(edit self, angle: Int, has_jumper: Bool) -> Bool {
   }
 
   claim if not result { @angle_to_pass() == (old self).angle_to_pass() - angle }
-  claim @asked == old @asked and @energy <= old @energy
+  claim @angle == (old @angle + angle) % full_turn and @asked == old @asked
+
+  // Each pass with the jumper in costs energy, while there's any left, and nothing else does.
+  claim if result and has_jumper and old @energy > 0 {
+    @energy < old @energy
+  } else {
+    @energy == old @energy
+  }
 
   has_passed = angle >= @angle_to_pass()
   @angle = (@angle + angle) % full_turn
@@ -82,11 +100,28 @@ pub fn Turners.turn(edit self, angle: Int, has_jumper: Bool) -> Bool {
   has_passed
 }
 
+// Whether one jump has been added to those remembered, in place of the oldest if there were three.
+pub spec fn has_one_more_jump(before: [Pace], after: [Pace]) -> Bool {
+  kept = if before.size < 3 { before } else { before[1..] }
+  after.size == kept.size + 1 and after[..kept.size] == kept
+}
+
 // Takes note of a jump over a rope. `gap` is the ticks since the one before, if there was one, and
 // `late` is how many ticks after the rope's pass it peaked. The gap gives the jumper's rhythm, and
 // a third of the lateness is added to bring the ropes back under the middle of the jumps.
 pub fn Turners.watch_jump(edit self, gap: Int?, late: Int) {
-  claim @pace == old @pace and @swing() == (old self).swing()
+  claim @pace == old @pace and @energy == old @energy and @swing() == (old self).swing()
+  claim has_one_more_jump(old @asked, @asked)
+
+  // An early jump never calls for a slower pace, nor a late one for a faster, unless the jumper's
+  // own rhythm does. A leap can be at most 5 ticks early, or it would have landed.
+  claim if -5 <= late < 0 and 0 <= (gap else 0) * @pace <= half_turn {
+    @asked[@asked.size - 1] >= @pace
+  }
+
+  claim if late > 0 and (gap else half_turn) * @pace >= half_turn {
+    @asked[@asked.size - 1] <= @pace
+  }
 
   thirds_of_ticks = late + if gap is some(ticks) { 3 * ticks } else { 3 * half_turn / @pace }
   pace = (3 * half_turn + thirds_of_ticks / 2) / max(thirds_of_ticks, 1)
