@@ -23,6 +23,10 @@ pub type Jumper {
   // No move outlasts its stated ticks, or carries the jumper into a turner.
   claim if @move is some(move) { @elapsed < move.ticks and @landing(move).abs() <= last_spot }
   claim if @move is none { @elapsed == 0 }
+  // The run in starts outside the ropes. Every other move but a side hop starts inside them.
+  claim if @move is some(move) and move is not (:hop_left | :hop_right) {
+    @is_inside == (move is not :run_in)
+  }
 
 pub type Refusal = busy | no_room | not_inside | already_inside
 

@@ -126,8 +126,31 @@ fn Routine.note_pass(edit self) {
   @lateness.push(late)
 }
 
+// Whether the latest trick that scored was the same one as `move`.
+spec fn is_repeat(steps: [Step], move: Move) -> Bool {
+  any at, step in steps {
+    step.points > 0
+      and step.move.title == move.title
+      and every later in at + 1..steps.size { steps[later].points == 0 }
+  }
+}
+
+// Whether `after` is `before` with one more step, for a move that has just ended.
+spec fn has_recorded(before: Routine, after: Routine, move: Move) -> Bool {
+  step = after.steps.last() else return false
+  full = scoring.base_points(move) * scoring.multiplier(after.jumper.spot)
+  earned = if is_repeat(before.steps, move) { full / 2 } else { full }
+  after.steps == before.steps + [step]
+    and step.move == move
+    and step.lateness == before.lateness
+    and after.lateness.is_empty()
+    and step.points == if step.lateness.is_empty() { 0 } else { earned }
+}
+
 // Adds a move that has just ended to the routine. It scores only if a rope went under it.
 fn Routine.record(edit self, move: Move) {
+  claim has_recorded(old self, self, move)
+
   lateness = replace(edit @lateness, [])
   previous = @steps.last_where(step => step.points > 0)?.move
   points = if lateness.is_empty() { 0 } else { scoring.points(move, @jumper.spot, previous) }
@@ -171,16 +194,31 @@ spec fn follows_jumper(before: Turners, after: Turners, jumper: Jumper) -> Bool 
   is_energy_right and is_memory_right
 }
 
+// A move is credited with a rope just when one passes under its leap.
+spec fn notes_leap(before: Routine, after: Routine) -> Bool {
+  jumper = after.jumper
+  if has_passed(before.turners, after.turners) and after.is_jumping() and jumper.is_in_the_air() {
+    after.lateness.size == before.lateness.size + 1
+  } else {
+    after.lateness == before.lateness
+  }
+}
+
 // Turns the ropes for one tick. If one meets the body, they stop right there, so the screen shows
 // the touch.
 fn Routine.sweep(edit self) -> Contact? {
   claim result == find_contact(@turners.swing(), @body)
+  claim if result is none {
+    every rope: Rope { @turners.swing().dots(rope).all(dot => not @body.has(dot)) }
+  }
+
   claim is_gradual(old @turners, @turners) and follows_jumper(old @turners, @turners, @jumper)
   claim if result is none {
     @turners.swing().angle == ((old @turners).swing().angle + old @turners.pace) % ropes.full_turn
   }
 
-  claim @jumper == old @jumper and @outcome == old @outcome
+  claim notes_leap(old self, self)
+  claim @jumper == old @jumper and @outcome == old @outcome and @steps == old @steps
 
   var left = @turners.pace
   loop {
@@ -189,6 +227,7 @@ fn Routine.sweep(edit self) -> Contact? {
     invariant @turners.swing().angle
       == ((old @turners).swing().angle + old @turners.pace - left) % ropes.full_turn
     invariant is_gradual(old @turners, @turners) and follows_jumper(old @turners, @turners, @jumper)
+    invariant notes_leap(old self, self)
 
     contact = find_contact(@turners.swing(), @body)
     if contact is not none or left == 0 { return contact }
@@ -250,6 +289,17 @@ pub fn Routine.tick(edit self) {
     }
   }
 
+  // Points are put at stake only as a move ends between the ropes, or on the way out of them.
+  claim if old @outcome is :playing
+      and @outcome is not :tripped(_)
+      and old @jumper.move is some(move)
+      and old @jumper.elapsed + 1 == move.ticks
+      and (old self).is_jumping() {
+    has_recorded(old self, self, move)
+  } else {
+    @steps == old @steps and notes_leap(old self, self)
+  }
+
   // Unless a trip stops them, the ropes turn by just the pace that was shown.
   claim if old @outcome is :playing and @outcome is not :tripped(_) {
     @turners.swing().angle == ((old @turners).swing().angle + old @turners.pace) % ropes.full_turn
@@ -275,7 +325,6 @@ pub fn Routine.tick(edit self) {
     return
   }
 
-  prove every rope: Rope { @turners.swing().dots(rope).all(dot => not @body.has(dot)) }
   move = ended else return
   if @jumper.is_inside or move is :run_out { @record(move) }
   if move is :run_out {

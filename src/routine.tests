@@ -176,6 +176,15 @@ test "a hop that no rope goes under scores nothing" {
   expect routine.outcome is :playing and routine.steps.size == 2 and routine.points() == 0
 }
 
+test "a hop that scored nothing neither breaks a repeat nor starts one" {
+  (first, points) = each((Move.hop, [0, 10, 0, 5]), (Move.hop_right, [0, 20, 0, 10]))
+  var routine = inside_at(0)
+  perform_in_time(edit routine, first, late: -4)
+  perform(edit routine, :hop)
+  perform_in_time(edit routine, :hop)
+  expect routine.steps.map(step => step.points) == points
+}
+
 test "however a trick is timed, no rope slips past a jumper who's on the ground" {
   var routine = Routine.new(Turners.new(each(700, 1000)))
   enter_at(edit routine, each(-3, 0, 1))
