@@ -14,17 +14,33 @@ pub type Game {
   // Nothing ever takes away what's banked.
   claim every method { @banked >= old @banked }
 
-pub fn Game.new() -> Game { Game { routine: Routine.new(Turners.new()) } }
+pub fn Game.new() -> Game {
+  claim result.go == 1 and result.banked == 0 and result.routine.steps.is_empty()
+  claim result.routine.turners.energy == full_energy and result.routine.turners.pace == 80
+
+  Game { routine: Routine.new(Turners.new()) }
+}
 
 pub fn Game.is_over(self) -> Bool { @go >= goes_in_a_game and @routine.outcome is not :playing }
 
 pub fn Game.press(edit self, move: Move) {
   claim @banked == old @banked and @routine.outcome == old @routine.outcome
 
+  // A key does just what it does to the routine, so `Routine.press`'s claims hold for the game.
+  claim if (old @routine).after_press(move) returns pressed {
+    succeeds and identical(self, Game { ..old self, routine: pressed })
+  } else {
+    fails and identical(self, old self)
+  }
+
   @routine.press(move)
 }
 
 pub fn Game.tick(edit self) {
+  // The routine goes on by just one tick, so `Routine.tick`'s claims about trips, ticks and pace
+  // hold for the game.
+  claim identical(@routine, (old @routine).after_tick()) and @go == old @go
+
   // The tick that makes an exit clean banks all of the routine's points, and no other banks any.
   claim if old @routine.outcome is :playing and @routine.outcome is :clean {
     @banked == old @banked + @routine.steps.sum(step => step.points)
@@ -48,7 +64,26 @@ pub fn Game.next_go(edit self) {
   claim @banked == old @banked
   claim identical(self, old self) or (@routine.outcome is :playing and @routine.steps.is_empty())
 
+  // The turners carry a third of their tiredness into it, but neither their pace nor any jump.
+  claim if old @routine.outcome is not :playing and old @go < 3 {
+    rested = @routine.turners
+    @go == old @go + 1
+      and identical(@routine, Routine.new(rested))
+      and full_energy - rested.energy == (full_energy - old @routine.turners.energy) / 3
+      and rested.pace == 80
+      and rested.asked.is_empty()
+  } else {
+    identical(self, old self)
+  }
+
   if @routine.outcome is :playing or @is_over() { return }
   @routine = Routine.new(Turners.new(after_rest(@routine.turners.energy)))
   @go += 1
+}
+
+// For claims, which can't call a method that edits.
+pub fn Game.after_tick(self) -> Game {
+  var next = copy self
+  next.tick()
+  next
 }

@@ -40,6 +40,16 @@ test "a trip loses this go's points and no others, and the third go is the last"
   expect game.go == 3 and game.is_over()
 }
 
+test "the turners start the next go at the usual pace, with a third of their tiredness" {
+  var game = Game.new()
+  game.play([:run_in])
+  for _ in 0..20 { game.play([:hop]) }
+  game.stand()
+  expect game.routine.turners.energy == 727
+  game.next_go()
+  expect game.routine.turners.energy == 909 and game.routine.turners.pace == 80
+}
+
 test "a go can't be abandoned for a new one" {
   var game = Game.new()
   game.play([:run_in, :hop])

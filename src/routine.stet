@@ -336,3 +336,17 @@ pub fn Routine.tick(edit self) {
     }
   }
 }
+
+// For claims, which can't call a method that edits.
+pub fn Routine.after_tick(self) -> Routine {
+  var next = copy self
+  next.tick()
+  next
+}
+
+// The same, for a key. It fails if the key is refused.
+pub fn Routine.after_press(self, move: Move) -> Routine {
+  var next = copy self
+  next.press(move)
+  next
+}

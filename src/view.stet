@@ -45,6 +45,8 @@ fn pressed_move(is_jumping: Bool) -> Move? {
 }
 
 fn App.tick(edit self) {
+  claim identical(@game, (old @game).after_tick()) and @best == max(old @best, @game.banked)
+
   @game.tick()
   @best = max(@best, @game.banked)
   if @notice_ticks_left > 0 { @notice_ticks_left -= 1 } else { @notice = "" }
@@ -63,6 +65,10 @@ fn App.press(edit self, move: Move) {
 }
 
 fn App.carry_on(edit self) {
+  // The bank is emptied only for a new game, once the third go has ended.
+  claim @game.banked == old @game.banked
+    or (old @game.go == 3 and old @game.routine.outcome is not :playing)
+
   if @game.is_over() { @game = Game.new() } else { @game.next_go() }
 }
 
