@@ -20,6 +20,15 @@ fn Player.wait(edit self, ticks: Int) {
   }
 }
 
+// Lets time pass a millisecond at a time, without going by the view's idea of a tick.
+fn Player.wait_ms(edit self, ms: Int) {
+  _ = @screen()
+  for _ in 0..ms {
+    @session.advance(1ms)
+    _ = @screen()
+  }
+}
+
 // Presses each key at the right moment for its move, and waits for the move to end.
 fn Player.play(edit self, steps: [(Str, Move)]) {
   for (key, move) in steps {
@@ -55,6 +64,77 @@ test "each key starts its move" {
   player.play([("\r", :run_in)])
   player.press(key)
   expect player.app.game.routine.jumper.move == move
+}
+
+test "the ropes pass 80 times a minute at a pace of 80, however many keys are pressed" {
+  keys = each("", "t", "n")
+  var player = Player {}
+  expect player.screen().contains("pace 80")
+  var passes = 0
+  for _ in 0..305 {
+    rope = helpers.next_rope(player.app.game.routine)
+    player.press(keys)
+    player.wait_ms(10)
+    if helpers.next_rope(player.app.game.routine) != rope { passes += 1 }
+  }
+
+  // That's 3.05 seconds, which is 91 ticks.
+  expect passes == 4 and player.app.game.routine.turners.swing().angle == 91 * 80 % 3600
+}
+
+// Reads a move's ticks from the lane that's labeled with `key`.
+fn Player.stated_ticks(edit self, key: Str) -> Int {
+  screen = @screen()
+  lane = screen.lines().first_where(line => line.starts_with(" {key} ")) else panic("no lane")
+  lane.words().filter_map(word => word.to_int())[0]
+}
+
+test "each move takes the ticks that its lane states, before it starts and while it's under way" {
+  (key, label, move) = each(
+    ("\r", "Enter", Move.run_in),
+    (" ", "Space", Move.hop),
+    ("\x1b[D", "← →", Move.hop_left),
+    ("\x1b[C", "← →", Move.hop_right),
+    ("t", "T", Move.turn),
+    ("h", "H", Move.handspring),
+    ("\r", "Enter", Move.run_out),
+  )
+
+  var player = Player {}
+  if move is not :run_in { player.play([("\r", :run_in)]) }
+  while not helpers.is_time_for(player.app.game.routine, move) { player.wait(1) }
+  stated = player.stated_ticks(label)
+  player.press(key)
+  for _ in 0..stated {
+    expect player.app.game.routine.jumper.move == move and player.stated_ticks(label) == stated
+    player.wait(1)
+  }
+
+  expect player.app.game.routine.jumper.move is none
+  expect player.app.game.routine.outcome is not :tripped(_)
+}
+
+test "the timing screen's seconds are those of a clock" {
+  var player = Player {}, ms = 0
+  for (key, move) in [
+    ("\r", Move.run_in),
+    (" ", Move.hop),
+    ("t", Move.turn),
+    ("\r", Move.run_out),
+  ] {
+    while not helpers.is_time_for(player.app.game.routine, move) {
+      player.wait_ms(1)
+      if move is not :run_in { ms += 1 }
+    }
+
+    player.press(key)
+    while player.app.game.routine.jumper.move is not none and ms < 10_000 {
+      player.wait_ms(1)
+      ms += 1
+    }
+  }
+
+  expect player.screen().contains("4 ropes jumped in {(F64(ms) / 1000.0).to_fixed(1)}s")
 }
 
 test "Enter in the last ticks of the run in starts the run out" {
