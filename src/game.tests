@@ -58,8 +58,12 @@ test "a go can't be abandoned for a new one" {
 }
 
 test "after a rest, however tired the turners were, every spot has a way in and out" {
-  var routine = Routine.new(Turners.new(after_rest(each(0, 250, 500, 750))))
-  enter_at(edit routine, each(-3..=3))
-  perform_in_time(edit routine, :run_out)
-  expect routine.outcome is :clean
+  set_time_limit(120s)
+  spot = each(-3..=3)
+  for energy in 0..=full_energy by 10 {
+    var routine = Routine.new(Turners.new(after_rest(energy)))
+    enter_at(edit routine, spot)
+    perform_in_time(edit routine, :run_out)
+    expect routine.outcome is :clean
+  }
 }

@@ -1,5 +1,5 @@
 import ./helpers { enter_at, is_time_for, leave, perform, perform_in_time, turned_to, wait }
-import ./turners { fastest_pace }
+import ./turners { fastest_pace, full_energy, slowest_pace }
 
 fn fresh() -> Routine { Routine.new(Turners.new()) }
 
@@ -321,4 +321,54 @@ test "a shin that would skip over a rope between two ticks trips on it" {
   // The ropes haven't moved, and the body has stopped short of a pose that's clear of them.
   expect routine.turners.swing() == swing
   expect find_contact(swing, figure.body(routine.jumper)) is none
+}
+
+// Stands in the middle with the ropes at the angle `start`, hops the next one, and expects to get
+// out. It tries facing each way.
+fn expect_way_out(turners: Turners, start: Int) {
+  for jumper in helpers.stances_at(0).filter(stance => stance.is_inside) {
+    var routine = go_with(jumper, turned_to(turners, start))
+    perform_in_time(edit routine, :hop)
+    leave(edit routine)
+    expect routine.outcome is :clean
+  }
+}
+
+test "the middle has a way out from fresh to worn out, at the slowest pace and the fastest" {
+  set_time_limit(120s)
+  pace = each(slowest_pace, fastest_pace)
+
+  // A step of 5 shrinks the ropes' circle by a fiftieth of a dot.
+  for energy in 0..=full_energy by 5 {
+    expect_way_out(helpers.settled_turners(energy, pace), 500 + energy % 110)
+  }
+}
+
+test "the middle has a way out at every pace, even while it's changing" {
+  set_time_limit(120s)
+  (energy, gap) = (each(0..=5) * 200, each(16, 30))
+  for pace in slowest_pace..=fastest_pace {
+    var turners = helpers.settled_turners(energy, pace)
+    if turners.pace < pace { break }
+    expect turners.pace == pace
+    for _ in 0..3 { turners.watch_jump(gap, late: 0) }
+    expect_way_out(turners, ropes.half_turn + 500)
+  }
+}
+
+test "the middle has a way out from any turners" (turners: Turners, is_blue_next: Bool, delay: u8) {
+  expect_way_out(turners, 500 + Int(delay) + if is_blue_next { ropes.half_turn } else { 0 })
+}
+
+test "a jumper who hurries or drags the turners until they're worn out can leave after any hop" {
+  late = each(-3, 0, 3)
+  var routine = inside_at(0)
+  for _ in 0..110 {
+    perform_in_time(edit routine, :hop, late)
+    var trial = copy routine
+    leave(edit trial)
+    expect trial.outcome is :clean
+  }
+
+  expect routine.turners.energy == 0
 }
