@@ -64,6 +64,41 @@ test "every dot that could cause a trip is on the screen" {
   }
 }
 
+test "between the turners, the side view has the ropes' dots and the body's, and no others" {
+  var routine = Routine.new(Turners.new(each(700, 1000)))
+  enter_at(edit routine, each(-3, 1))
+  while not helpers.is_time_for(routine, :handspring, late: 3) { routine.tick() }
+  routine.press(:handspring)
+  for _ in 0..12 {
+    helpers.wait(edit routine, 5)
+    frame = drawn(routine)
+    dots = Rope.all.flat_map(rope => routine.turners.swing().dots(rope)) + routine.body.keys()
+    filled = Set.of(dots.map(dot => (dot.x, dot.y)))
+    for y in 0..4 * picture_rows {
+      for x in -half_span..=half_span {
+        expect (color_at(frame, side_middle + x, y) is not none) == filled.has((x, y))
+      }
+    }
+
+    // The end view has all of those that are level with the body.
+    level = Set.of(routine.body.map(dot => dot.x))
+    for dot in dots.filter(dot => level.has(dot.x)) {
+      expect color_at(frame, 2 * end_left + end_middle + dot.z, dot.y) is not none
+    }
+  }
+
+  expect routine.outcome is :tripped(_)
+}
+
+test "the ropes fit in both views at every angle" {
+  body = figure.body(Jumper.new())
+  for angle in 0..ropes.full_turn {
+    swing = Swing { angle, bow: ropes.most_bow }
+    expect side_view(swing, body) succeeds
+    expect end_view(swing, body) succeeds
+  }
+}
+
 // Does a move with no ropes to trip on, and checks each tick of it.
 fn expect_in_view(edit jumper: Jumper, move: Move) {
   jumper.start(move)

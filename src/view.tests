@@ -1,4 +1,5 @@
 // A Session runs the view with no terminal.
+import extra/tui
 import ./helpers
 
 type Player { app: App = App { is_paused: false }, session: ui.Session = ui.Session.new((80, 24)) }
@@ -48,6 +49,19 @@ test "the ropes turn, seen from the side and the end" {
   expect before.contains("from the side") and before.contains("from the end")
   player.wait(3)
   expect player.screen() != before
+}
+
+test "the screen shows the playground as it is after each tick, up to the trip" {
+  var player = Player {}
+  player.play([("\r", :run_in)])
+  for _ in 0..25 {
+    player.wait(1)
+    var frame = tui.Frame.new((80, 24))
+    scene.draw(edit frame, 1, player.app.game.routine)
+    expect player.screen().lines()[1..15] == frame.text().lines()[1..15]
+  }
+
+  expect player.app.game.routine.outcome is :tripped(_)
 }
 
 test "each key starts its move" {
