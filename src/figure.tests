@@ -27,6 +27,17 @@ test "starting a move doesn't shift the body until a tick has passed" {
   expect body(jumper) == standing
 }
 
+test "the hips travel to where a move ends, and never jump there" {
+  move = each(Move.all)
+  var jumper = starting(move)
+  for _ in 0..move.ticks {
+    (x, z) = position(jumper)
+    _ = jumper.tick()
+    (next_x, next_z) = position(jumper)
+    expect (next_x - x).abs() < 1.0 and (next_z - z).abs() < 2.5
+  }
+}
+
 test "a handspring is upside down halfway through" {
   var jumper = starting(:handspring)
   for _ in 0..Move.handspring.ticks / 2 { _ = jumper.tick() }

@@ -170,6 +170,20 @@ test "a routine records each move between the ropes, with its timing and points"
     == [(:run_in, [0], 0), (:hop_right, [2], 40), (:turn, [-1], 60), (:run_out, [0], 0)]
 }
 
+test "a step has the tick at which its move started, and the pace at which it ended" {
+  var routine = fresh()
+  for move in [Move.run_in, Move.hop, Move.turn] {
+    while not is_time_for(routine, move, late: -3) { routine.tick() }
+    started = routine.clock
+    perform(edit routine, move)
+    step = routine.steps.last() else panic("it wasn't recorded")
+    expect step.move == move and step.started == started and step.pace == routine.turners.pace
+  }
+
+  // The turners hadn't yet followed the early run in when it ended.
+  expect routine.steps[0].pace == 80 and routine.steps[2].pace > 80
+}
+
 test "a hop that no rope goes under scores nothing" {
   var routine = inside_at(0)
   perform(edit routine, :hop)

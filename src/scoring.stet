@@ -24,6 +24,9 @@ pub fn points(move: Move, spot: Spot, previous: Move?) -> Size {
   if previous is some(earlier) and earlier.title == move.title { full / 2 } else { full }
 }
 
+expect [-3, -2, -1, 0, 1, 2, 3].map(spot => points(:hop, spot, none))
+  == [40, 20, 10, 10, 10, 20, 40]
+
 expect points(:handspring, -3, :turn) == 320
 expect points(:hop, 2, :hop) == 10
 expect points(:hop_left, 0, :hop_right) == 10

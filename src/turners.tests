@@ -34,3 +34,10 @@ test "a fast pace is more tiring, and tired turners can't keep it up" {
 
   expect fast.energy < slow.energy and fast.pace < 90 and slow.pace == slowest_pace
 }
+
+test "their top pace falls from 110 when they're fresh to 70 when they're worn out" {
+  (energy, top) = each((1000, 110), (500, 90), (0, 70))
+  var turners = Turners.new(energy)
+  turners.watch_jump(gap: 10, late: 0)
+  expect turners.target_pace() == top
+}

@@ -213,6 +213,35 @@ test "a pause or a small terminal stops the ropes until the player carries on" {
   expect player.screen() == before
 }
 
+test "a larger terminal shows the same screen, in its middle" {
+  var player = Player {}
+  small = player.screen()
+  player.session.resize((100, 30))
+  large = player.screen()
+  for row, line in small.lines() {
+    expect large.lines()[row + 3].trim_end() == "{" ".repeat(10)}{line}".trim_end()
+  }
+}
+
+test "the top row shows the turners' pace, its trend and their energy, and what's at stake" {
+  (late, trend) = each((-3, "↑"), (3, "↓"))
+  var player = Player {}
+  player.play([("\r", :run_in)])
+  for _ in 0..2 {
+    while not helpers.is_time_for(player.app.game.routine, :hop, late) { player.wait(1) }
+    player.press(" ")
+    player.wait(Move.hop.ticks)
+  }
+
+  expect player.screen().contains("at stake 15 ")
+  expect player.screen().contains("pace {player.app.game.routine.turners.pace}{trend}")
+  expect player.screen().contains("energy ██████████")
+  for _ in 0..16 { player.play([(" ", :hop)]) }
+  expect player.screen().contains("energy ████████░░")
+  player.wait(40)
+  expect player.screen().contains("at stake 0 ")
+}
+
 test "a key that's refused says why, for a moment" {
   var player = Player {}
   player.press("h")
