@@ -42,6 +42,11 @@ pub type Routine {
   }
 
 pub fn Routine.new(turners: Turners) -> Routine {
+  // Nothing is under way, waiting or at stake.
+  claim result.outcome is :playing and result.turners == turners
+  claim not result.jumper.is_inside and result.jumper.move is none and result.next_move is none
+  claim result.steps.is_empty() and result.lateness.is_empty()
+
   jumper = Jumper.new()
   Routine { jumper, body: figure.body(jumper), turners }
 }
@@ -90,7 +95,8 @@ spec fn is_clear_on_the_way(swing: Swing, motion: Motion) -> Bool {
 pub fn Routine.press(edit self, move: Move) {
   // A key can't trip the jumper, score, steer the turners or cut a move short.
   claim @outcome == old @outcome and @steps == old @steps and @turners == old @turners
-  claim identical(@body, old @body)
+  claim identical(@body, old @body) and @jumper.as_seen() == (old @jumper).as_seen()
+  claim @lateness == old @lateness
   claim if old @jumper.move is not none { @jumper == old @jumper }
 
   // A key is kept in a move's last 5 ticks. At any other time it starts its move, or is refused.
