@@ -161,6 +161,29 @@ test "Enter in the last ticks of the run in starts the run out" {
   expect player.app.game.routine.jumper.move == :run_out
 }
 
+// Presses `keys` in the last ticks of a side hop to the last spot, and lets the jumper land.
+fn land_by_turner(keys: Str) -> Player {
+  var player = Player {}
+  player.play([("\x1b[C", :hop_right), ("\x1b[C", :hop_right), ("\r", :run_in)])
+  while not helpers.is_time_for(player.app.game.routine, :hop_right) { player.wait(1) }
+  player.press("\x1b[C")
+  player.wait(Move.hop_right.ticks - 2)
+  player.press(keys)
+  player.wait(2)
+  player
+}
+
+test "a key in a move's last ticks says why it's refused, if there's no room where that lands" {
+  var player = land_by_turner(each("h", "\x1b[C"))
+  expect player.app.game.routine.jumper.move is none
+  expect player.screen().contains("you're too near the turner")
+}
+
+test "a key that's refused doesn't cancel one that was kept" {
+  player = land_by_turner("th")
+  expect player.app.game.routine.jumper.move == :turn
+}
+
 test "a game goes from a clean exit through two trips to a new game, which keeps the best score" {
   var player = Player {}
   player.play([("\r", :run_in), (" ", :hop), ("t", :turn)])
