@@ -283,12 +283,12 @@ pub fn Routine.tick(edit self) {
     }
   }
 
-  // No move starts by itself. A key that was kept waits for the move to end, and is then used up.
+  // No move starts by itself. A kept key waits for the move to end, and then always starts its own.
   claim if old @outcome is :playing and @outcome is :playing {
     landed = (old @jumper).after_tick()
     if old @jumper.move is none or landed.move is not none {
       @jumper == landed and @next_move == old @next_move
-    } else if old @next_move is some(next) and landed.refusal(next) is none {
+    } else if old @next_move is some(next) {
       @jumper.move == next and @next_move is none
     } else {
       @jumper.move is none and @next_move is none
