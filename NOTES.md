@@ -16,7 +16,8 @@
 - A rope trips only where it shares a dot with the body in all three dimensions. In one view alone, it may be passing in front or behind. In each tick the body moves first and then the ropes, both a dot at a time. At a trip they stop at the touch, which is drawn in red.
 - A trick scores only if a rope passed under it, and only once it has ended. The spot where it lands sets the multiplier.
 - A side hop counts as the same trick whichever way it goes. A trick that scored nothing doesn't break a repeat.
-- A key in the last 5 ticks of a move starts its move as that one ends, if it's allowed there. At the end of the run in, Enter means the run out. An earlier key is refused, with a notice.
+- A key in the last 5 ticks of a move is kept, and starts its move as that one ends. Of two such keys, the later counts. At the end of the run in, Enter means the run out.
+- A key is refused if it's earlier than that, if its move isn't allowed where the jumper will land, or during the run out. A refusal shows a notice, and doesn't cancel a key that was kept.
 - Outside the ropes, only side hops and the run in are allowed. A handspring or a side hop that would end past the last spot is refused.
 - The colors for the run in and the run out are advice. Any way through that touches no rope counts.
 - Every go starts at a pace of 80, and the pace stays between 60 and 110. The turners aim for the average that the last three jumps called for. A jump calls for the time since the one before, plus a third of its lateness. The first of a go takes that time from the pace, to a third of a tick, so even on time it can call for 1 more.

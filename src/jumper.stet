@@ -42,6 +42,17 @@ pub fn Jumper.landing(self, move: Move) -> Int {
   }
 }
 
+// The jumper as they'll stand once the move that's under way has ended.
+pub fn Jumper.landed(self) -> Jumper {
+  move = @move else return self
+  turned: Facing = if @facing is :left { :right } else { :left }
+  Jumper {
+    spot: @landing(move),
+    facing: if move is :turn { turned } else { @facing },
+    is_inside: if move is :run_in | :run_out { move is :run_in } else { @is_inside },
+  }
+}
+
 // A move doesn't show until its first tick has passed.
 pub spec fn Jumper.as_seen(self) -> Jumper {
   if @elapsed == 0 { Jumper { ..self, move: none } } else { self }
@@ -90,14 +101,7 @@ pub fn Jumper.tick(edit self) -> Move? {
     return none
   }
 
-  @spot = @landing(move)
-  if move is :turn {
-    @facing = if @facing is :left { :right } else { :left }
-  }
-
-  if move is :run_in | :run_out { @is_inside = move is :run_in }
-  @move = none
-  @elapsed = 0
+  self = @landed()
   move
 }
 

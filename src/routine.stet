@@ -36,6 +36,11 @@ pub type Routine {
 }
   // The body is that of the jumper as they are now, unless a trip has stopped it on the way there.
   claim @outcome is :tripped(_) or identical(@body, figure.body(@jumper.as_seen()))
+  // A key is kept only during a move, and only if its own can start where that one lands.
+  claim if @next_move is some(next) {
+    @jumper.move is not none and @jumper.landed().refusal(next) is none
+  }
+
   // A trip is at a dot of both a rope and the body, for as long as they're left on the screen.
   claim if @outcome is :tripped(contact) {
     @turners.swing().dots(contact.rope).has(contact.dot) and @body.has(contact.dot)
@@ -91,7 +96,8 @@ spec fn is_clear_on_the_way(swing: Swing, motion: Motion) -> Bool {
   every stage in 1..motion.stages() { find_contact(swing, motion.body_at(stage)) is none }
 }
 
-// Starts a move, or keeps it for when the one that's nearly over has ended.
+// Starts a move, or keeps it for when the one that's nearly over has ended. Nothing follows the run
+// out, which ends the go.
 pub fn Routine.press(edit self, move: Move) {
   // A key can't trip the jumper, score, steer the turners or cut a move short.
   claim @outcome == old @outcome and @steps == old @steps and @turners == old @turners
@@ -99,10 +105,14 @@ pub fn Routine.press(edit self, move: Move) {
   claim @lateness == old @lateness
   claim if old @jumper.move is not none { @jumper == old @jumper }
 
-  // A key is kept in a move's last 5 ticks. At any other time it starts its move, or is refused.
+  // A key is kept in a move's last 5 ticks, if its own is allowed where that lands. Otherwise
+  // it starts its move, or is refused. A refusal changes nothing.
   claim if old @outcome is not :playing {
     succeeds and identical(self, old self)
-  } else if old @jumper.move is some(current) and old @jumper.elapsed >= current.ticks - 5 {
+  } else if old @jumper.move is some(current)
+      and current is not :run_out
+      and old @jumper.elapsed >= current.ticks - 5
+      and (old @jumper).landed().refusal(move) is none {
     succeeds and @next_move == move
   } else if (old @jumper).refusal(move) is none {
     succeeds and @jumper.move == move and @jumper.elapsed == 0 and @next_move == old @next_move
@@ -111,7 +121,10 @@ pub fn Routine.press(edit self, move: Move) {
   }
 
   if @outcome is not :playing { return }
-  if @jumper.move is some(current) and current.ticks - @jumper.elapsed <= early_key_ticks {
+  if @jumper.move is some(current)
+      and current is not :run_out
+      and current.ticks - @jumper.elapsed <= early_key_ticks {
+    if @jumper.landed().refusal(move) is some(reason) { fail reason }
     @next_move = move
   } else {
     @jumper.start(move)
@@ -319,6 +332,7 @@ pub fn Routine.tick(edit self) {
   @clock += 1
   was = @jumper
   ended = @jumper.tick()
+  kept = if ended is none { none } else { @next_move.take() }
   if find_contact_on_the_way(@turners.swing(), Motion.new(was, @jumper)) is some((contact, body)) {
     // The body stops right there, so the screen shows the touch.
     (@outcome, @body) = (:tripped(contact), body)
@@ -335,11 +349,8 @@ pub fn Routine.tick(edit self) {
   if @jumper.is_inside or move is :run_out { @record(move) }
   if move is :run_out {
     @outcome = :clean
-  } else if @next_move.take() is some(next) {
-    // The jumper may have landed where there's no room for it.
-    if @jumper.refusal(next) is none {
-      @jumper.start(next) catch _ { panic("it wasn't refused") }
-    }
+  } else if kept is some(next) {
+    @jumper.start(next) catch _ { panic("a key is kept only if its move can start") }
   }
 }
 

@@ -1,4 +1,5 @@
 import ./helpers { enter_at, is_time_for, leave, perform, perform_in_time, turned_to, wait }
+import ./jumper { Refusal }
 import ./turners { fastest_pace, full_energy, slowest_pace }
 
 fn fresh() -> Routine { Routine.new(Turners.new()) }
@@ -103,15 +104,31 @@ test "a key that was kept starts its move only once" {
   expect routine.jumper.spot == -2 and routine.jumper.move is none
 }
 
-test "a kept key that isn't allowed where the jumper lands is dropped for good" {
+test "a key that isn't allowed where the jumper will land is refused, and not kept" {
   var routine = fresh()
   routine.press(:hop_left)
   wait(edit routine, Move.hop_left.ticks - 1)
-  routine.press(:hop)
+  expect routine.press(:hop) fails :not_inside
   routine.tick()
   expect routine.jumper.move is none
   perform_in_time(edit routine, :run_in)
   expect routine.jumper.is_inside and routine.jumper.move is none
+}
+
+test "in a move's last ticks, a key does what it would on landing, but none follows the run out" {
+  for jumper in moments_at(each(-3..=3)) {
+    current = jumper.move else panic("a moment is in a move")
+    if current.ticks - jumper.elapsed > 5 { continue }
+    var stood = copy jumper
+    while stood.tick() is none {}
+    for move in Move.all {
+      var routine = go_with(jumper, Turners.new())
+      var refusal: Refusal? = none
+      routine.press(move) catch reason { refusal = reason }
+      expect refusal == if current is :run_out { :busy } else { stood.refusal(move) }
+      expect routine.next_move == if refusal is none { move } else { none }
+    }
+  }
 }
 
 // The pace after ten hops that are each `late` ticks late.
