@@ -145,6 +145,13 @@ test "early jumps hurry the turners, late ones slow them, and exact ones hold th
   expect 78 <= pace_after_hops(0) <= 82
 }
 
+test "a run in that's on time doesn't hurry the turners" {
+  var routine = inside_at(0)
+  perform_in_time(edit routine, :hop)
+  expect routine.steps.map(step => step.lateness) == [[0], [0]]
+  expect routine.turners.pace == 80
+}
+
 test "the turners settle into a steady jumper's rhythm" {
   period = each(21, 22, 23, 24)
   var routine = inside_at(0)
