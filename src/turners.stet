@@ -123,6 +123,11 @@ pub fn Turners.watch_jump(edit self, gap: Int?, late: Int) {
     @asked[@asked.size - 1] <= @pace
   }
 
+  // A jump that's on time calls for the pace as it is, unless it has a rhythm that differs.
+  claim if late == 0 and (gap is none or (gap else 0) * @pace == half_turn) {
+    @asked[@asked.size - 1] == @pace
+  }
+
   thirds_of_ticks = late + if gap is some(ticks) { 3 * ticks } else { 3 * half_turn / @pace }
   pace = (3 * half_turn + thirds_of_ticks / 2) / max(thirds_of_ticks, 1)
   @asked.push(pace.clamp(slowest_pace, fastest_pace))
