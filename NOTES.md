@@ -20,7 +20,7 @@
 - A key is refused if it's earlier than that, if its move isn't allowed where the jumper will land, or during the run out. A refusal shows a notice, and doesn't cancel a key that was kept.
 - Outside the ropes, only side hops and the run in are allowed. A handspring or a side hop that would end past the last spot is refused.
 - The colors for the run in and the run out are advice. Any way through that touches no rope counts.
-- Every go starts at a pace of 80, and the pace stays between 60 and 110. The turners aim for the average that the last three jumps called for. A jump calls for the time since the one before, plus a third of its lateness. The first of a go takes that time from the pace, to a third of a tick, so even on time it can call for 1 more.
+- Every go starts at a pace of 80, and the pace stays between 60 and 110. The turners aim for the average that the last three jumps called for. A jump calls for the time since the one before, plus a third of its lateness. The first of a go takes that time from the pace.
 - Each pass with the jumper in costs the turners energy, and more at a fast pace. Waiting outside costs none. With none left, their top pace is 70.
 - Between goes, the turners get back two thirds of the energy that they're missing.
 - A terminal smaller than 80 by 24 pauses the game. On a larger one, it's centered and not scaled.

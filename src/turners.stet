@@ -128,8 +128,11 @@ pub fn Turners.watch_jump(edit self, gap: Int?, late: Int) {
     @asked[@asked.size - 1] == @pace
   }
 
-  thirds_of_ticks = late + if gap is some(ticks) { 3 * ticks } else { 3 * half_turn / @pace }
-  pace = (3 * half_turn + thirds_of_ticks / 2) / max(thirds_of_ticks, 1)
+  // Time is measured by the angle that the ropes turn in it, since the time between two passes
+  // needn't be a whole number of ticks.
+  rhythm = if gap is some(ticks) { ticks * @pace } else { half_turn }
+  thirds = 3 * rhythm + late * @pace
+  pace = (3 * half_turn * @pace + thirds / 2) / max(thirds, 1)
   @asked.push(pace.clamp(slowest_pace, fastest_pace))
   if @asked.size > jumps_remembered { _ = @asked.remove(0) }
 }
