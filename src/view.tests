@@ -273,6 +273,15 @@ test "a key that's refused says why, for a moment" {
   expect not player.screen().contains("Press Enter to run in")
 }
 
+test "a new go doesn't open with the reason for a key that was refused in the last one" {
+  var player = land_by_turner("")
+  player.press("h")
+  player.wait(25)
+  expect player.screen().contains("rope caught you")
+  player.press("n")
+  expect player.screen().contains("go 2/3") and not player.screen().contains("too near the turner")
+}
+
 test "any keys can be pressed on a screen of any size" (choices: List<u8>, columns: u8, rows: u8) {
   var player = Player {}
   player.play([("\r", :run_in)])
