@@ -69,6 +69,9 @@ fn App.carry_on(edit self) {
   claim @game.banked == old @game.banked
     or (old @game.go == 3 and old @game.routine.outcome is not :playing)
 
+  // Neither a new go nor a new game starts with a notice.
+  claim if old @game.routine.outcome is not :playing { @notice.is_empty() }
+
   if @game.is_over() { @game = Game.new() } else { @game.next_go() }
 }
 
