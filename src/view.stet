@@ -72,6 +72,8 @@ fn App.carry_on(edit self) {
   // Neither a new go nor a new game starts with a notice.
   claim if old @game.routine.outcome is not :playing { @notice.is_empty() }
 
+  if @game.routine.outcome is :playing { return }
+  @notice = ""
   if @game.is_over() { @game = Game.new() } else { @game.next_go() }
 }
 
