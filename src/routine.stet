@@ -181,6 +181,11 @@ spec fn has_passed(before: Turners, after: Turners) -> Bool {
   (before.swing().angle < ropes.half_turn) != (after.swing().angle < ropes.half_turn)
 }
 
+// Whether the ropes have turned by no more than one tick's worth.
+spec fn is_within_a_tick(before: Turners, after: Turners) -> Bool {
+  (after.swing().angle - before.swing().angle).floor_mod(ropes.full_turn) <= before.pace
+}
+
 // The pace changes only at a pass. It then goes 1 to 3 nearer to the target that the turners had
 // before that pass, unless it's there already.
 spec fn is_gradual(before: Turners, after: Turners) -> Bool {
@@ -236,7 +241,7 @@ fn Routine.sweep(edit self) -> Contact? {
     @turners.swing().angle == ((old @turners).swing().angle + old @turners.pace) % ropes.full_turn
   }
 
-  claim notes_leap(old self, self)
+  claim is_within_a_tick(old @turners, @turners) and notes_leap(old self, self)
   claim @jumper == old @jumper and @outcome == old @outcome and @steps == old @steps
 
   var left = @turners.pace
@@ -323,6 +328,9 @@ pub fn Routine.tick(edit self) {
   claim if old @outcome is :playing and @outcome is not :tripped(_) {
     @turners.swing().angle == ((old @turners).swing().angle + old @turners.pace) % ropes.full_turn
   }
+
+  // They never run ahead of that to catch the jumper.
+  claim is_within_a_tick(old @turners, @turners)
 
   claim (@turners.pace - old @turners.pace).abs() <= 3
   claim is_gradual(old @turners, @turners)
