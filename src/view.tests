@@ -184,6 +184,11 @@ test "a key that's refused doesn't cancel one that was kept" {
   expect player.app.game.routine.jumper.move == :turn
 }
 
+test "of two keys that are kept, the later counts" {
+  player = land_by_turner("t ")
+  expect player.app.game.routine.jumper.move == :hop
+}
+
 test "a game goes from a clean exit through two trips to a new game, which keeps the best score" {
   var player = Player {}
   player.play([("\r", :run_in), (" ", :hop), ("t", :turn)])
@@ -201,6 +206,23 @@ test "a game goes from a clean exit through two trips to a new game, which keeps
   expect player.screen().contains("Game over, with 40 points.")
   player.press("n")
   expect ["go 1/3", "banked 0", "best 40"].all(text => player.screen().contains(text))
+}
+
+test "N does nothing until a go has ended, even in the last one" {
+  var player = Player {}
+  for _ in 0..3 {
+    for step in [("\r", Move.run_in), (" ", Move.hop), ("t", Move.turn), ("\r", Move.run_out)] {
+      before = player.screen()
+      player.press("n")
+      expect player.screen() == before
+      player.play([step])
+    }
+
+    expect player.screen().contains("Clean exit! 40 points banked.")
+    player.press("n")
+  }
+
+  expect player.app.best == 120
 }
 
 test "a clean exit shows the routine's timing, which scrolls if it's long" {
