@@ -3,6 +3,9 @@
 ## Open questions
 - SPEC.md doesn't say when a game ends. Here it's three goes, each ended by a trip or a clean exit.
 - SPEC.md doesn't ask for anything to be saved, so the best score lasts until the program quits.
+- Should a handspring need two ropes? At a slow pace it fits over just one, and still earns its full worth, though the help says "over two passes". It could earn half.
+- Should perfect timing hold the pace exactly? Rhythm is counted in whole ticks and the average is rounded down, so hops that are all on time make it wobble by 1, and drift from 80 to 76 in about 40 passes. The turners could ignore a rhythm that's within a tick of their own.
+- Should Ctrl-Z pause the game? No time passes while it's suspended, but the ropes turn again as soon as it's back, where P waits for a key.
 
 ## Rules that must always hold
 1. I only trip when a rope that I can see is touching my body, and a rope never goes through me.
@@ -20,7 +23,7 @@
 - A key is refused if it's earlier than that, if its move isn't allowed where the jumper will land, or during the run out. A refusal shows a notice, and doesn't cancel a key that was kept.
 - Outside the ropes, only side hops and the run in are allowed. A handspring or a side hop that would end past the last spot is refused.
 - The colors for the run in and the run out are advice. Any way through that touches no rope counts.
-- Every go starts at a pace of 80, and the pace stays between 60 and 110. The turners aim for the average that the last three jumps called for. A jump calls for the time since the one before, plus a third of its lateness. The first of a go takes that time from the pace.
+- Every go starts at a pace of 80, and the pace stays between 60 and 110. The turners aim for the average that the last three jumps called for, rounded down. A jump calls for the time since the one before, plus a third of its lateness. The first of a go takes that time from the pace.
 - Each pass with the jumper in costs the turners energy, and more at a fast pace. Waiting outside costs none. With none left, their top pace is 70.
 - Between goes, the turners get back two thirds of the energy that they're missing.
 - A terminal smaller than 80 by 24 pauses the game. On a larger one, it's centered and not scaled.
