@@ -1,7 +1,12 @@
 // These tests run the real main on a fake terminal. Time is simulated, so waiting takes no time.
 import sockets { FakeSignals }
 import system { FakeEnv, FakeLog, FakeStdin, FakeStdout }
+import tasks
 import unix { FakeTerminal }
+import extra/tui
+import ./game { Game }
+import ./helpers
+import ./moves { Move }
 
 with Env = FakeEnv.new(),
   Log = FakeLog.new(),
@@ -35,4 +40,88 @@ test "the terminal is put back after SIGTERM" {
 test "it says so if there's no terminal" {
   Terminal.attached = false
   expect main() == 1 and Log.lines.any(line => line.contains("can't use the terminal"))
+}
+
+// What a terminal would be showing by now, which is nothing while the shell has it.
+fn screen() -> Text {
+  var pane = tui.Pane.new(80, 24, 0)
+  _ = pane.push(Stdout.out)
+  pane.frame(0).text()
+}
+
+fn is_pause_screen(shown: Str) -> Bool { shown.contains("Enter plays, P pauses") }
+
+// Presses Ctrl-Z at `time`, and half a second later resumes the job, as `fg` does.
+fn suspend_at(time: Duration) {
+  Stdin.after(time, "\x1a")
+  Signals.after(time + 500ms, :cont)
+}
+
+// Runs the program from `app`, and quits at the last of `times`. Returns the screen at each.
+fn watch(edit app: App, times: [Duration]) -> List<Text> {
+  start = Clock.monotonic()
+  Stdin.after(times[times.size - 1] + 1ms, "q")
+  (_, screens) = tasks.all(
+    () => run_on_screen(edit app),
+    () => times.map(time => {
+      _ = tasks.sleep(start + time - Clock.monotonic())
+      screen()
+    }),
+  )
+
+  screens
+}
+
+// A game in which each move was on time, and the last was started `elapsed` ticks ago.
+fn playing(moves: [Move], elapsed: Int) -> App {
+  var game = Game.new()
+  for move in moves {
+    while game.routine.jumper.move is not none or not helpers.is_time_for(game.routine, move) {
+      game.tick()
+    }
+
+    game.press(move)
+  }
+
+  for _ in 0..elapsed { game.tick() }
+  App { game, best: game.banked, is_paused: false }
+}
+
+test "Ctrl-Z comes back paused, every time, and Enter carries on with the hop and the kept key" {
+  run_as_written()
+  var app = playing([:run_in, :turn, :hop], elapsed: 10)
+  app.game.press(:turn)
+  var expected = copy app
+  suspend_at(20ms)
+  Stdin.after(4s, "\r")
+  suspend_at(4020ms)
+  Stdin.after(8s, "\r")
+  screens = watch(edit app, [10ms, 300ms, 3900ms, 4010ms, 4300ms, 7900ms, 8010ms, 8150ms])
+  expect screens[0].contains("at stake 30")
+  for round in screens[1..7].chunks(3) {
+    expect round[0].is_blank() and is_pause_screen(round[1]) and round[2] == screens[0]
+  }
+
+  // The last 150 ms were four ticks, which land the hop and start the turn.
+  for _ in 0..4 { expected.game.tick() }
+  expect app == expected and app.game.routine.jumper.move == :turn
+  expect Terminal.set_input_mode.calls.count(call => call.args.mode is :stopped) == 2
+}
+
+test "the opening screen is still waiting after Ctrl-Z" {
+  run_as_written()
+  var app = App {}
+  suspend_at(1s)
+  screens = watch(edit app, [1300ms, 5s])
+  expect screens[0].is_blank() and is_pause_screen(screens[1]) and app == App {}
+}
+
+test "Ctrl-Z pauses the timing screen, and P brings it back" {
+  run_as_written()
+  var app = playing([:run_in, :hop, :turn, :run_out], elapsed: 25)
+  suspend_at(1s)
+  Stdin.after(3s, "p")
+  screens = watch(edit app, [500ms, 2s, 4s])
+  expect screens[0].contains("40 points banked") and screens[0].contains("4 ropes jumped")
+  expect is_pause_screen(screens[1]) and screens[2] == screens[0]
 }

@@ -1,0 +1,166 @@
+// Runs the built program, PROGRAM, as a shell's job, and presses Ctrl-Z in the middle of a hop.
+import exec
+import net
+import tasks
+import extra/tui
+
+// A shell on a terminal of its own. `unplayed` is output that `pane` hasn't had yet.
+type Shell {
+  terminal: net.ConnId,
+  pane: tui.Pane = tui.Pane.new(80, 24, 0),
+  unplayed: Deque<u8> = Deque(),
+}
+
+// The script plays in real time, so on a busy machine it can be too slow with a key.
+type Mistimed {}
+
+const prompt = "ready>"
+
+fn Shell.screen(self) -> Text { @pane.frame(0).text() }
+
+fn Shell.type_keys(self, keys: Str) { @terminal.add(keys.bytes) }
+
+// Returns whether there's output to play, or some comes within `time`.
+fn Shell.has_output(edit self, time: Duration) -> Bool {
+  if not @unplayed.is_empty() { return true }
+  output = tasks.limit_waits(time, () => @terminal.next()) catch _ { none }
+  bytes = output else return false
+  for byte in bytes { @unplayed.push_back(byte) }
+  true
+}
+
+// Plays the output up to the end of the next frame, or of what the shell has printed.
+fn Shell.next_screen(edit self) -> Text {
+  while @has_output(10s) {
+    was_updating = @pane.is_updating()
+    _ = @pane.push([@unplayed.pop_front() else panic("there's output")])
+    if not @pane.is_updating() and (was_updating or @unplayed.is_empty()) { return @screen() }
+  }
+
+  panic("it's stuck at {@screen()}")
+}
+
+fn Shell.is_at_prompt(self, typed: Str = "") -> Bool {
+  @screen().trim_end().ends_with("{prompt}{typed}")
+}
+
+// A command is echoed, and Enter runs it, only if the program has put the terminal back.
+fn Shell.run(edit self, command: Str) {
+  while not @is_at_prompt() { _ = @next_screen() }
+  @type_keys(command)
+  while not @is_at_prompt(command) { _ = @next_screen() }
+  @type_keys("\r")
+}
+
+fn Shell.wait_for(edit self, text: Str) {
+  while not @screen().contains(text) { _ = @next_screen() }
+}
+
+// Watches the ropes until `is_ready` says so of the screen.
+fn Shell.play_until(edit self, is_ready: fn(Str) -> Bool) {
+  while not is_ready(@screen()) {
+    if @next_screen().contains("caught you") { fail Mistimed {} }
+  }
+}
+
+// The part of a lane that's still to come, with a character for each tick.
+fn lane(screen: Str, key: Str) -> List<Char> {
+  line = screen.lines().first_where(line => line.starts_with(" {key} ")) else return []
+  copy line.char_list()[32..]
+}
+
+// Whether a pass is in the middle of the raised part of a lane, or just past it.
+fn is_time_for(screen: Str, key: Str, peak: Int) -> Bool {
+  lane(screen, key).find('┃') is some(at) and peak - 2 <= at + 1 <= peak
+}
+
+fn hop_ticks_left(screen: Str) -> Int {
+  (lane(screen, "Space").find_last_where(mark => mark is '▁' | '▆') else -1) + 1
+}
+
+fn is_hop_in_the_air(screen: Str) -> Bool { 2 < hop_ticks_left(screen) < 13 }
+
+// Presses Ctrl-Z, types fg, waits, and presses Enter. Returns the ropes' last frame before all of
+// that, and their first one after it.
+fn Shell.suspend_and_resume(edit self) -> (Text, Text) {
+  var before = @screen()
+  @type_keys("\x1a")
+  while not @is_at_prompt() {
+    if @next_screen().contains("from the side") { before = @screen() }
+  }
+
+  @run("fg")
+  @wait_for("Enter plays")
+  while @has_output(3s) {
+    if not @next_screen().contains("Enter plays") { panic("it didn't stay paused") }
+  }
+
+  @type_keys("\r")
+  @wait_for("from the side")
+  (before, @screen())
+}
+
+fn Shell.suspend_during_a_hop(edit self) {
+  @play_until(
+    screen => is_time_for(screen, "Enter", 18) and lane(screen, "key").find('O') is some(..18)
+  )
+  @type_keys("\r")
+  for ready in ["Jump every rope", "at stake 10"] {
+    @play_until(screen => screen.contains(ready) and is_time_for(screen, "Space", 7))
+    @type_keys(" ")
+  }
+
+  @play_until(is_hop_in_the_air)
+  for _ in 0..2 {
+    (before, after) = @suspend_and_resume()
+    if not is_hop_in_the_air(before) { fail Mistimed {} }
+
+    // A tick that falls due along with the Ctrl-Z may not have been drawn.
+    is_same_tick = after == before or hop_ticks_left(after) == hop_ticks_left(before) - 1
+    if not is_same_tick or not after.contains("at stake 10") { panic("{before}\nbecame\n{after}") }
+  }
+
+  // The hop lands and scores, and nothing follows it.
+  @play_until(screen => screen.contains("at stake 15"))
+  if @screen().contains("Too soon") { panic("Enter asked for a move") }
+  @wait_for("caught you")
+  if not @screen().contains("standing. 15 points lost.") { panic("it ended with {@screen()}") }
+}
+
+fn Shell.try_ten_goes(edit self) {
+  for _ in 0..10 {
+    @suspend_during_a_hop() catch Mistimed {} {
+      @wait_for("caught you")
+      @type_keys("n")
+      @wait_for("Choose a spot")
+      continue
+    }
+
+    return
+  }
+
+  panic("every go was mistimed")
+}
+
+fn main() {
+  options = exec.Start {
+    input: :terminal,
+    output: :terminal,
+    error: :terminal,
+    rows: 24,
+    columns: 80,
+    settings: [exec.EnvVar { name: "PS1", value: prompt }],
+    input_permit: exec.any_input(),
+  }
+
+  :started(child) = exec.start("sh -i", options) else panic("the shell didn't start")
+  var shell = Shell { terminal: Exec.stream(child, :input) else panic("it has no terminal") }
+  shell.run(`"$PROGRAM"`)
+  shell.wait_for("Enter plays")
+  shell.type_keys("\r")
+  shell.try_ten_goes()
+  shell.type_keys("q")
+  shell.run("exit $?")
+  while shell.has_output(10s) { shell.unplayed.clear() }
+  if not exec.wait_for_end(child) is :exited(0) { panic("it didn't end cleanly") }
+}
