@@ -125,3 +125,49 @@ test "Ctrl-Z pauses the timing screen, and P brings it back" {
   expect screens[0].contains("40 points banked") and screens[0].contains("4 ropes jumped")
   expect is_pause_screen(screens[1]) and screens[2] == screens[0]
 }
+
+// Schedules a key for each of `choices` after `start`, a few ticks apart. Returns the last one's
+// time.
+fn type_from(start: Duration, keys: [Str], choices: [u8]) -> Duration {
+  var time = start
+  for choice in choices.first_items(6) {
+    time += 1ms + 2ms * Int(choice)
+    Stdin.after(time, keys[choice % keys.size])
+  }
+
+  time
+}
+
+test "whenever Ctrl-Z is pressed, the game stays just as it was until Enter or P resumes it" (
+  scene: u8,
+  before: List<u8>,
+  after: List<u8>,
+  is_too_small: Bool,
+  resumes: Bool,
+) {
+  run_as_written()
+  set_time_limit(120s)
+  other_keys: List<Str> = [" ", "\x1b[C", "\x1b[D", "t", "h", "n"]
+  any_keys = other_keys + ["\r", "p"]
+  moves = [Move.run_in, Move.hop, Move.turn, Move.run_out]
+  start = playing(moves[..scene % 5], elapsed: Int(scene) / 5)
+
+  // Quitting in place of the Ctrl-Z shows how the game stood at that moment.
+  var stood = copy start
+  moment = type_from(0s, any_keys, before) + 5ms
+  _ = watch(edit stood, [moment])
+
+  var app = copy start
+  _ = type_from(0s, any_keys, before)
+  suspend_at(moment + 1ms)
+  if is_too_small {
+    Terminal.after(moment + 100ms, 40, 10)
+    Terminal.after(moment + 800ms, 80, 24)
+    Signals.after(moment + 800ms, :winch)
+  }
+
+  later = type_from(moment + 1s, other_keys, after) + 3s
+  if resumes { Stdin.after(later + 1ms, ["\r", "p", "P"][scene % 3]) }
+  screens = watch(edit app, [later, later + 10ms])
+  expect is_pause_screen(screens[0]) and app == App { ..stood, is_paused: not resumes }
+}
