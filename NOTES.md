@@ -5,7 +5,6 @@
 - SPEC.md doesn't ask for anything to be saved, so the best score lasts until the program quits.
 - Should a handspring need two ropes? At a slow pace it fits over just one, and still earns its full worth, though the help says "over two passes". It could earn half.
 - Should perfect timing hold the pace exactly? Rhythm is counted in whole ticks and the average is rounded down, so hops that are all on time make it wobble by 1, and drift from 80 to 76 in about 40 passes. The turners could ignore a rhythm that's within a tick of their own.
-- Should Ctrl-Z pause the game? No time passes while it's suspended, but the ropes turn again as soon as it's back, where P waits for a key.
 
 ## Rules that must always hold
 1. I only trip when a rope that I can see is touching my body, and a rope never goes through me.
@@ -14,6 +13,7 @@
 4. My points are banked by a clean exit and by nothing else, and a trip never costs me what's banked.
 5. There's never more room near a turner than there is nearer the middle.
 6. At the start of every go, every spot has a way in and out. The middle has a way out however tired the turners get.
+7. After Ctrl-Z, the ropes don't move again until I press a key to resume.
 
 ## Other rules
 - A rope trips only where it shares a dot with the body in all three dimensions. In one view alone, it may be passing in front or behind. In each tick the body moves first and then the ropes, both a dot at a time. At a trip they stop at the touch, which is drawn in red.
@@ -26,4 +26,5 @@
 - Every go starts at a pace of 80, and the pace stays between 60 and 110. The turners aim for the average that the last three jumps called for, rounded down. A jump calls for the time since the one before, plus a third of its lateness. The first of a go takes that time from the pace.
 - Each pass with the jumper in costs the turners energy, and more at a fast pace. Waiting outside costs none. With none left, their top pace is 70.
 - Between goes, the turners get back two thirds of the energy that they're missing.
+- Enter or P resumes a paused game from the tick where it stopped, and starts no move. Keys that were typed behind a Ctrl-Z, before the shell came back, are dropped.
 - A terminal smaller than 80 by 24 pauses the game. On a larger one, it's centered and not scaled.

@@ -17,7 +17,7 @@ It needs a terminal of at least 80 by 24, with a font that has braille character
 | T | Turn, to face the other way | 21 | 30 |
 | H | Handspring, two spots forward and over two passes | 40 | 80 |
 
-N starts the next go, P pauses and shows the rules, and Q quits. There are 30 ticks in a second.
+N starts the next go, P pauses and shows the rules, and Q quits. Ctrl-Z pauses too, and gives you your shell until you type `fg`. There are 30 ticks in a second.
 
 Below the two views, each move has a lane with a column for each tick. The raised part is when you'd be in the air, and the ropes' passes slide toward you. Press the key when a pass is in the middle of the raised part:
 
@@ -46,6 +46,7 @@ These hold for every tick and every key of a game. The game's tick and key press
 - **That the screen draws those same dots:** all of them from the side, and those level with the jumper from the end. Also that the ropes' dots follow their circle.
 - **That the screen's numbers are true.** Each key's move takes the ticks in its lane, 30 ticks take a second however many keys are pressed, and the timing screen's seconds are a clock's.
 - **The ways in and out.** Every spot is tried at the start of a go, over the range of energy that a rest can leave. The way out from the middle is tried after a well-timed hop, facing either way, over the whole range of energy and pace. Both ranges are sampled.
+- **That the game comes back from Ctrl-Z paused,** and stays just as it was until Enter or P. That's tried on a fake terminal at random moments, and test/suspend.stet does it in the built program, under a shell.
 - The exact pace that a leap calls for, how much a pass tires the turners, and their top pace.
 - Where a move lands and which way it then faces, the body's poses, that it's off the ground just during a leap, and that it doesn't shift until a move's first tick.
 - The tables of worth and multipliers, the lanes, the timing screen, pausing, and which key is which move. test/run.stet plays a go in the built program.

@@ -17,10 +17,12 @@ const time_to_stop = 5s
 // Takes over the terminal, runs the view until it ends, and then puts the terminal back.
 fn run_on_screen(edit app: App) -> ui.Ending {
   (ending, received) = terminal.full_screen(time_to_stop, screen => with ScreenIo = screen.io() {
-    ui.run(
+    ui.run_with_hand_over(
       edit app,
       ui.Options { uses_mouse: false },
       (edit draft, edit provider) => with ui.View = edit provider { view.show(edit draft) },
+      // The view hands over at Ctrl-Z. Where the job can't be stopped, the game is only paused.
+      on_hand_over: (edit _app) => { _ = ScreenIo.suspend() },
     )
   })
 

@@ -171,3 +171,22 @@ test "whenever Ctrl-Z is pressed, the game stays just as it was until Enter or P
   screens = watch(edit app, [later, later + 10ms])
   expect is_pause_screen(screens[0]) and app == App { ..stood, is_paused: not resumes }
 }
+
+test "a key that's typed right behind Ctrl-Z doesn't resume the game" {
+  run_as_written()
+  var app = playing([:run_in, :hop], elapsed: 5)
+  stood = copy app
+  Stdin.after(10ms, "\x1a{each("\r", "p", "\x1a\r")}")
+  Signals.after(500ms, :cont)
+  screens = watch(edit app, [3s])
+  expect is_pause_screen(screens[0]) and app == App { ..stood, is_paused: true }
+}
+
+test "Ctrl-Z suspends on a terminal that's too small, and Ctrl-C still quits afterward" {
+  run_as_written()
+  Terminal.columns = 60
+  suspend_at(1s)
+  Stdin.after(2s, "\x03")
+  expect main() == 130 and Terminal.mode is :normal
+  expect Terminal.set_input_mode.calls.count(call => call.args.mode is :stopped) == 1
+}

@@ -115,6 +115,13 @@ fn wait_to_play(edit app: App) {
 // that's safe to repeat.
 pub fn show(edit app: App) {
   if is_letter_pressed('q') { ui.quit() }
+
+  // Left to term_ui, Ctrl-Z would suspend the program without pausing the game.
+  if ui.is_pressed(:char('z'), mods: :ctrl) {
+    app.is_paused = true
+    ui.hand_over()
+  }
+
   ui.with_size((columns, rows) => {
     if columns < screen_columns or rows < screen_rows {
       // Nobody should trip on a rope that's off the screen.
