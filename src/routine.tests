@@ -142,7 +142,28 @@ fn pace_after_hops(late: Int) -> Int {
 test "early jumps hurry the turners, late ones slow them, and exact ones hold them" {
   expect pace_after_hops(-3) >= 88
   expect pace_after_hops(3) <= 72
-  expect 78 <= pace_after_hops(0) <= 82
+  expect pace_after_hops(0) == 80
+}
+
+test "hops that are all on time hold the pace until the turners are too tired for it" {
+  var routine = inside_at(0)
+  for _ in 0..90 { perform_in_time(edit routine, :hop) }
+  expect routine.steps.size == 91 and routine.steps.all(step => step.lateness == [0])
+
+  // The run in is step 0, so each hop's number is its index.
+  paces = routine.steps.map(step => step.pace)
+  expect paces[..58].all(pace => pace == 80) and paces[58] == 79
+  expect paces.find(70) == 77 and paces.reversed().is_sorted()
+}
+
+test "hops and turns that are all on time hold the pace" {
+  var routine = inside_at(0)
+  for trick in 0..30 {
+    perform_in_time(edit routine, if trick % 2 == 0 { :hop } else { :turn })
+  }
+
+  expect routine.steps.size == 31
+  expect routine.steps.all(step => step.lateness == [0] and step.pace == 80)
 }
 
 test "a run in that's on time doesn't hurry the turners" {

@@ -41,3 +41,22 @@ test "their top pace falls from 110 when they're fresh to 70 when they're worn o
   turners.watch_jump(gap: 10, late: 0)
   expect turners.target_pace() == top
 }
+
+// The pace that a jump calls for from turners who are at `pace`.
+fn called_for(pace: Pace, gap: Int, late: Int = 0) -> Int {
+  var turners = Turners { pace, energy: full_energy }
+  turners.watch_jump(gap, late)
+  turners.asked[0]
+}
+
+test "a rhythm that's less than a tick off the turners' beat is taken to be their beat" {
+  expect [21, 22, 23, 24].map(gap => called_for(80, gap)) == [86, 80, 80, 75]
+}
+
+test "lateness still counts in a rhythm that's taken to be their beat" {
+  expect called_for(80, gap: 22, late: -3) == 84 and called_for(80, gap: 23, late: 3) == 77
+}
+
+test "a rhythm that's a whole tick off their beat counts in full" {
+  expect [19, 20, 21].map(gap => called_for(90, gap)) == [95, 90, 86]
+}
