@@ -17,6 +17,8 @@ pub type Game {
 pub fn Game.new() -> Game {
   claim result.go == 1 and result.banked == 0 and result.routine.steps.is_empty()
   claim result.routine.turners.energy == full_energy and result.routine.turners.pace == 80
+  claim result.routine.turners.asked.is_empty()
+  claim identical(result.routine, Routine.new(result.routine.turners))
 
   Game { routine: Routine.new(Turners.new()) }
 }

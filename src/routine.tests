@@ -166,6 +166,21 @@ test "hops and turns that are all on time hold the pace" {
   expect routine.steps.all(step => step.lateness == [0] and step.pace == 80)
 }
 
+test "whatever tricks are done on time, the pace only ever falls to what the turners can keep up" (
+  energy: turners.Energy,
+  choices: List<u8>,
+) {
+  var routine = Routine.new(Turners.new(energy))
+  enter_at(edit routine, 0)
+  for choice in choices.first_items(30) {
+    before = routine.turners
+    side_hop: Move = if routine.jumper.spot > 0 { :hop_left } else { :hop_right }
+    perform_in_time(edit routine, [Move.hop, Move.turn, side_hop][choice % 3])
+    expect routine.outcome is :playing and routine.steps.all(step => step.lateness == [0])
+    expect routine.turners.pace == min(before.pace, 70 + before.energy / 25)
+  }
+}
+
 test "a run in that's on time doesn't hurry the turners" {
   var routine = inside_at(0)
   perform_in_time(edit routine, :hop)

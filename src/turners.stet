@@ -65,6 +65,16 @@ pub fn Turners.target_pace(self) -> Pace {
   min(wanted, top_pace(@energy))
 }
 
+// The pace that they have now, as far as their energy lets them keep it up.
+pub spec fn Turners.pace_kept_up(self) -> Int { min(@pace, top_pace(@energy)) }
+
+pub spec fn Turners.is_at_top_pace(self) -> Bool { @pace >= top_pace(@energy) }
+
+// Whether no jump that they remember calls for a change that they could make.
+pub spec fn Turners.is_steady(self) -> Bool {
+  every pace in @asked { pace == @pace or (pace > @pace and @is_at_top_pace()) }
+}
+
 // Turns the ropes a little, and returns whether one passed the bottom. Turning costs energy only
 // when it's for a jumper, so watching the ropes is free.
 pub fn Turners.turn(edit self, angle: Int, has_jumper: Bool) -> Bool {
@@ -90,6 +100,13 @@ pub fn Turners.turn(edit self, angle: Int, has_jumper: Bool) -> Bool {
     @energy == old @energy
   }
 
+  // Steady turners slow down only to their top pace, and once they're at it, they stay at it.
+  claim if (old self).is_steady() {
+    @is_steady()
+      and @pace == if result { (old self).pace_kept_up() } else { old @pace }
+      and (@is_at_top_pace() or not (old self).is_at_top_pace())
+  }
+
   has_passed = angle >= @angle_to_pass()
   @angle = (@angle + angle) % full_turn
   if has_passed {
@@ -106,6 +123,13 @@ pub spec fn has_one_more_jump(before: [Pace], after: [Pace]) -> Bool {
   after.size == kept.size + 1 and after[..kept.size] == kept
 }
 
+// Whether a rhythm is less than a tick off their beat, or quicker when they're too tired to follow.
+pub spec fn Turners.allows_gap(self, gap: Int?) -> Bool {
+  ticks = gap else return true
+  0 <= ticks * @pace < half_turn + @pace
+    and (ticks * @pace > half_turn - @pace or @is_at_top_pace())
+}
+
 // Takes note of a jump over a rope. `gap` is the ticks since the one before, if there was one, and
 // `late` is how many ticks after the rope's pass it peaked. The gap gives the jumper's rhythm, and
 // a third of the lateness is added to bring the ropes back under the middle of the jumps.
@@ -114,19 +138,18 @@ pub fn Turners.watch_jump(edit self, gap: Int?, late: Int) {
   claim has_one_more_jump(old @asked, @asked)
 
   // An early jump never calls for a slower pace, nor a late one for a faster, unless the jumper's
-  // own rhythm does. A leap can be at most 5 ticks early, or it would have landed.
-  claim if -5 <= late < 0 and 0 <= (gap else 0) * @pace <= half_turn {
+  // own rhythm does, by a whole tick or more. So one that's on time calls for no change. A leap can
+  // be at most 5 ticks early, or it would have landed.
+  claim if -5 <= late <= 0 and 0 <= (gap else 0) * @pace < half_turn + @pace {
     @asked[@asked.size - 1] >= @pace
   }
 
-  claim if late > 0 and (gap else half_turn) * @pace >= half_turn {
+  claim if late >= 0 and (gap else half_turn) * @pace > half_turn - @pace {
     @asked[@asked.size - 1] <= @pace
   }
 
-  // A jump that's on time calls for the pace as it is, unless it has a rhythm that differs.
-  claim if late == 0 and (gap is none or (gap else 0) * @pace == half_turn) {
-    @asked[@asked.size - 1] == @pace
-  }
+  // A jump that's on time, in a rhythm that they allow, leaves them steady.
+  claim if (old self).is_steady() and late == 0 and @allows_gap(gap) { @is_steady() }
 
   // Time is measured by the angle that the ropes turn in it, since the time between two passes
   // needn't be a whole number of ticks.

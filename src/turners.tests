@@ -60,3 +60,17 @@ test "lateness still counts in a rhythm that's taken to be their beat" {
 test "a rhythm that's a whole tick off their beat counts in full" {
   expect [19, 20, 21].map(gap => called_for(90, gap)) == [95, 90, 86]
 }
+
+test "every jump calls for the pace whose beat is its rhythm plus a third of its lateness" {
+  for pace in slowest_pace..=fastest_pace {
+    beat = 60.0 * 30.0 / F64(pace)
+    for gap in 10..=70 {
+      rhythm = if (F64(gap) - beat).abs() < 1.0 { beat } else { F64(gap) }
+      for late in -5..=5 {
+        // A half rounds up, even if the float falls just short of it.
+        exact = 60.0 * 30.0 / (rhythm + F64(late) / 3.0) + 1e-9
+        expect called_for(pace, gap, late) == ropes.nearest_dot(exact).clamp(60, 110)
+      }
+    }
+  }
+}
