@@ -23,7 +23,7 @@ Below the two views, each move has a lane with a column for each tick. The raise
 
     Space hop         14     10   │▁▆▆▆▆▆┃▆▆▆▆▆▁▁
 
-- Jump early to hurry the turners, or late to slow them. Their pace is in passes a minute, and a handspring fits best at 90.
+- Jump early to hurry the turners, or late to slow them. Jump on time, and they hold their pace. Their pace is in passes a minute, and a handspring fits best at 90.
 - As they tire, they slow down and the ropes leave less room.
 - There's less room near the turners too, so a trick that lands there earns two or four times as much. The same trick twice running earns half.
 - A clean exit shows how early or late each leap was. The up and down arrows scroll a long routine.
@@ -33,7 +33,8 @@ Below the two views, each move has a lane with a column for each tick. The raise
 These hold for every tick and every key of a game. The game's tick and key press are proved to do just what the routine's do.
 
 - **Trips.** A trip is always at a dot that both a rope and the body fill. That body is the jumper's present pose, or a stage on the way to it from the last one. After a tick with no trip, the body is in its present pose, no rope is touching it, and no stage on the way met one. A key press can't cause a trip by itself. The proofs take the ropes' dots, the poses and the stages as given.
-- **The turners.** Within a go, their pace changes only at a pass. It then moves by 1 to 3 toward the average that their last three jumps called for, rounded down, or toward their top pace if that's lower. They remember a jump just when a rope passes while the jumper is in a leap, between the ropes or running in. An early jump never calls for a slower pace, nor a late one for a faster, nor one that's on time for any change, unless the jumper's rhythm does. Measuring the lateness and the rhythm is only tested. They tire only at a pass with the jumper in. The ropes turn by just the pace in each tick, and no further in one with a trip.
+- **The turners.** Within a go, their pace changes only at a pass. It then moves by 1 to 3 toward the average that their last three jumps called for, rounded down, or toward their top pace if that's lower. They remember a jump just when a rope passes while the jumper is in a leap, between the ropes or running in. An early jump never calls for a slower pace, nor a late one for a faster, nor one that's on time for any change, unless the jumper's rhythm does, by being a whole tick or more off their beat. They tire only at a pass with the jumper in. The ropes turn by just the pace in each tick, and no further in one with a trip.
+- **Good timing.** For as long as every rope of a go has been jumped, and every leap recorded as on time, the pace changes only by falling to the turners' top pace. Measuring the lateness is only tested, and so is measuring the rhythm once a leap has been off.
 - **Ticks.** A move goes on one tick at a time, and ends on exactly its last tick unless a trip stops it. No key cuts it short, and it never ends past the last spot. A move starts only from a key. One that's pressed in a move's last 5 ticks is kept if its move can follow, and refused if not. The last key that was kept starts its move on landing, once, and a refused key changes nothing.
 - **Scoring.** Points are put at stake only as a move ends, and only if a rope passed during its leap. It earns its worth times the multiplier where it lands, or half of that if it repeats the last trick that scored.
 - **Banking.** The tick that finishes a run out without a trip banks all of the routine's points, and nothing else changes the bank. It never goes down during a game, and a new game can start only after the third go. That N does nothing during a go is only tested.

@@ -80,10 +80,11 @@ pub fn stances_at(spot: Int) -> List<Jumper> {
 pub fn settled_turners(energy: Energy, pace: Int) -> Turners {
   var turners = Turners.new(energy)
 
-  // Their last three jumps are made quicker, a third of a tick at a time, until they call for it.
-  for total in reverse 140..=270 {
-    for thirds in [total / 3, (total + 1) / 3, (total + 2) / 3] {
-      turners.watch_jump(gap: thirds / 3, late: thirds % 3)
+  // Their last three jumps are made earlier, one tick of one jump at a time, until they call for
+  // it.
+  for total in reverse -63..=69 {
+    for jump in 0..3 {
+      turners.watch_jump(gap: none, late: (total + jump).floor_div(3))
     }
 
     if turners.target_pace() >= pace { break }

@@ -188,7 +188,7 @@ test "a run in that's on time doesn't hurry the turners" {
   expect routine.turners.pace == 80
 }
 
-test "the turners settle into a steady jumper's rhythm" {
+test "the turners keep to a steady jumper's rhythm on average, and swing no more than 5 from it" {
   period = each(21, 22, 23, 24)
   var routine = inside_at(0)
   while not is_time_for(routine, :hop) { routine.tick() }
@@ -198,7 +198,8 @@ test "the turners settle into a steady jumper's rhythm" {
   }
 
   expect routine.outcome is :playing
-  expect (routine.turners.pace - ropes.half_turn / period).abs() <= 2
+  errors = routine.steps.last_items(20).map(step => step.pace - ropes.half_turn / period)
+  expect errors.sum().abs() <= 2 * errors.size and errors.all(error => error.abs() <= 5)
 }
 
 test "side hops outside the ropes neither steer nor tire the turners" {

@@ -153,7 +153,10 @@ pub fn Turners.watch_jump(edit self, gap: Int?, late: Int) {
 
   // Time is measured by the angle that the ropes turn in it, since the time between two passes
   // needn't be a whole number of ticks.
-  rhythm = if gap is some(ticks) { ticks * @pace } else { half_turn }
+  measured = if gap is some(ticks) { ticks * @pace } else { half_turn }
+
+  // Jumps come at whole ticks, so one that's less than a tick off the beat is as near as it can be.
+  rhythm = if (measured - half_turn).abs() < @pace { half_turn } else { measured }
   thirds = 3 * rhythm + late * @pace
   pace = (3 * half_turn * @pace + thirds / 2) / max(thirds, 1)
   @asked.push(pace.clamp(slowest_pace, fastest_pace))
