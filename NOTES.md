@@ -1,9 +1,6 @@
 # Notes
 
 ## Open questions
-- SPEC.md doesn't say when a game ends. Here it's three goes, each ended by a trip or a clean exit.
-- SPEC.md doesn't ask for anything to be saved, so the best score lasts until the program quits.
-- Should a handspring need two ropes? At a slow pace it fits over just one, and still earns its full worth, though the help says "over two passes". It could earn half.
 - Should the turners still settle on a rhythm that's steady but isn't their own? Less than a tick off their beat, only lateness steers them, so they overshoot. A hop every 22 ticks, which is a pace of 82, has them swing between 78 and 86 about every 17 passes, and its leaps between 3 early and 2 late.
 
 ## Rules that must always hold
@@ -19,6 +16,7 @@
 ## Other rules
 - A rope trips only where it shares a dot with the body in all three dimensions. In one view alone, it may be passing in front or behind. In each tick the body moves first and then the ropes, both a dot at a time. At a trip they stop at the touch, which is drawn in red.
 - A trick scores only if a rope passed under it, and only once it has ended. The spot where it lands sets the multiplier.
+- A handspring that fits over just one rope, as it can at a slow pace, earns its full worth.
 - A side hop counts as the same trick whichever way it goes. A trick that scored nothing doesn't break a repeat.
 - A key in the last 5 ticks of a move is kept, and starts its move as that one ends. Of two such keys, the later counts. At the end of the run in, Enter means the run out.
 - A key is refused if it's earlier than that, if its move isn't allowed where the jumper will land, or during the run out. A refusal shows a notice, and doesn't cancel a key that was kept.
@@ -27,5 +25,6 @@
 - Every go starts at a pace of 80, and the pace stays between 60 and 110. The turners aim for the average that the last three jumps called for, rounded down. A jump calls for the time since the one before, plus a third of its lateness. If that time is less than one tick off the turners' beat, which is the time between two passes at their present pace, it's taken to be just their beat. So is that of a go's first jump.
 - Each pass with the jumper in costs the turners energy, and more at a fast pace. Waiting outside costs none. With none left, their top pace is 70.
 - Between goes, the turners get back two thirds of the energy that they're missing.
+- Nothing is saved, so the best score lasts until the program quits.
 - Enter or P resumes a paused game from the tick where it stopped, and starts no move. Keys that were typed behind a Ctrl-Z, before the shell came back, are dropped.
 - A terminal smaller than 80 by 24 pauses the game. On a larger one, it's centered and not scaled.

@@ -15,7 +15,7 @@ It needs a terminal of at least 80 by 24, with a font that has braille character
 | Space | Hop | 14 | 10 |
 | ← → | Side hop to the next spot, inside the ropes or before you go in | 15 | 20 |
 | T | Turn, to face the other way | 21 | 30 |
-| H | Handspring, two spots forward and over two passes | 40 | 80 |
+| H | Handspring, two spots forward and usually over two passes | 40 | 80 |
 
 N starts the next go, P pauses and shows the rules, and Q quits. Ctrl-Z pauses too, and gives you your shell until you type `fg`. There are 30 ticks in a second.
 

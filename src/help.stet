@@ -12,7 +12,7 @@ const rules = """
     Space   hop
     ← →     side hop to the next spot, inside the ropes or before you go in
     T       turn, to face the other way
-    H       handspring, two spots forward and over two passes
+    H       handspring, two spots forward and usually over two passes
 
   Each move has a lane, and the ropes' passes slide along it:  │▁▆▆▆▆▆┃▆▆▆▆▆▁▁
   Press its key when a pass is in the middle of the raised part.

@@ -282,6 +282,16 @@ fn go_with(jumper: Jumper, turners: Turners) -> Routine {
   Routine { jumper, body: figure.body(jumper), turners }
 }
 
+test "a handspring that fits over just one rope earns its full worth" {
+  jumper = helpers.stances_at(0)[1]
+  turners = helpers.settled_turners(full_energy, 60)
+  expect jumper.is_inside and jumper.facing is :right and turners.pace == 60
+  var routine = go_with(jumper, turned_to(turners, ropes.half_turn - 12 * 60))
+  perform(edit routine, :handspring)
+  expect routine.outcome is :playing
+  expect routine.steps.map(step => (step.lateness, step.points)) == [([-2], 160)]
+}
+
 // The jumper before each tick of every move that can start at `spot`.
 fn moments_at(spot: Int) -> List<Jumper> {
   var found = List<Jumper>()

@@ -240,6 +240,7 @@ test "a clean exit shows the routine's timing, which scrolls if it's long" {
 test "the game opens on the rules, which fit the screen" {
   var player = Player { app: App {} }
   expect player.screen().contains("Enter plays") and not player.screen().contains("…")
+  expect player.screen().contains("handspring, two spots forward and usually over two passes")
   player.press("\r")
   expect player.screen().contains("from the side") and player.app.game.routine.jumper.move is none
 }
