@@ -1,7 +1,8 @@
 # Notes
 
 ## Open questions
-- Should the turners still settle on a rhythm that's steady but isn't their own? Less than a tick off their beat, only lateness steers them, so they overshoot. A hop every 22 ticks, which is a pace of 82, has them swing between 78 and 86 about every 17 passes, and its leaps between 3 early and 2 late.
+- Is a trip on a move's very last tick a trip during that move? The move doesn't score then, so I took it to be one: the key isn't safe, there's a verdict, and the move isn't finished. The screen used to say "caught you standing" for it, and now says "after you landed".
+- Should N leave practice while it's paused? It doesn't, since N does nothing on the pause screen after a real trip either, and leaving would start the ropes without Enter or P (rule 7).
 
 ## Rules that must always hold
 1. I only trip when a rope that I can see is touching my body, and a rope never goes through me.
@@ -12,6 +13,8 @@
 6. At the start of every go, every spot has a way in and out. The middle has a way out however tired the turners get.
 7. After Ctrl-Z, the ropes don't move again until I press a key to resume.
 8. While every leap of a go is on time and I jump every rope, the pace changes only when the turners are too tired to keep it up.
+9. A key pressed with its mark on the line never trips me before its move ends, unless I replace it with another. Every safe moment has its mark.
+10. Nothing that I do in practice changes my bank, my best, which go I'm on, or the energy that the turners bring to the next one.
 
 ## Other rules
 - A rope trips only where it shares a dot with the body in all three dimensions. In one view alone, it may be passing in front or behind. In each tick the body moves first and then the ropes, both a dot at a time. At a trip they stop at the touch, which is drawn in red.
@@ -21,8 +24,13 @@
 - A key in the last 5 ticks of a move is kept, and starts its move as that one ends. Of two such keys, the later counts. At the end of the run in, Enter means the run out.
 - A key is refused if it's earlier than that, if its move isn't allowed where the jumper will land, or during the run out. A refusal shows a notice, and doesn't cancel a key that was kept.
 - Outside the ropes, only side hops and the run in are allowed. A handspring or a side hop that would end past the last spot is refused.
+- A key is safe at a tick if, with no other key from now on, pressing it then starts its move or is kept, that move jumps a rope, and nothing trips me before it ends. What follows doesn't matter. A side hop outside the ropes jumps none, so it has no marks.
+- The lanes show now and the next 47 ticks, and look past the move under way and any kept key. The Enter lane is named for what Enter would do now. The passes in them suppose that the pace holds, and never hide a mark. A go that has ended has no marks.
+- A verdict counts from when I pressed the key, even if it was kept, to the nearest tick at which it was safe, had it been my only key since the move before began, or since the go did. A tie counts as early. A trip while standing has no verdict.
+- Practice goes back to when my last finished move began, with that move under way and no key kept, or to the go's start if none had finished. A side hop outside the ropes counts as a move, here and for a verdict.
+- R works only after a trip, in a real go or in practice. N leaves practice whenever it isn't paused, and does what it would have done right after the real trip.
 - The colors for the run in and the run out are advice. Any way through that touches no rope counts.
-- Every go starts at a pace of 80, and the pace stays between 60 and 110. The turners aim for the average that the last three jumps called for, rounded down. A jump calls for the time since the one before, plus a third of its lateness. If that time is less than one tick off the turners' beat, which is the time between two passes at their present pace, it's taken to be just their beat. So is that of a go's first jump.
+- Every go starts at a pace of 80, and the pace stays between 60 and 110. The turners aim for the average that the last three jumps called for, rounded down. A jump calls for the time since the one before, plus a third of its lateness. If the leap is on time, and that time is less than one tick off the turners' beat, which is the time between two passes at their present pace, it's taken to be just their beat. So is that of a go's first jump, however it's timed.
 - Each pass with the jumper in costs the turners energy, and more at a fast pace. Waiting outside costs none. With none left, their top pace is 70.
 - Between goes, the turners get back two thirds of the energy that they're missing.
 - Nothing is saved, so the best score lasts until the program quits.
