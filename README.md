@@ -33,7 +33,7 @@ Below the two views, each move has a lane with a column for each tick. The raise
 These hold for every tick and every key of a game. The game's tick and key press are proved to do just what the routine's do.
 
 - **Trips.** A trip is always at a dot that both a rope and the body fill. That body is the jumper's present pose, or a stage on the way to it from the last one. After a tick with no trip, the body is in its present pose, no rope is touching it, and no stage on the way met one. A key press can't cause a trip by itself. The proofs take the ropes' dots, the poses and the stages as given.
-- **The turners.** Within a go, their pace changes only at a pass. It then moves by 1 to 3 toward the average that their last three jumps called for, rounded down, or toward their top pace if that's lower. They remember a jump just when a rope passes while the jumper is in a leap, between the ropes or running in. An early jump never calls for a slower pace, nor a late one for a faster, nor one that's on time for any change, unless the jumper's rhythm does, by being a whole tick or more off their beat. They tire only at a pass with the jumper in. The ropes turn by just the pace in each tick, and no further in one with a trip.
+- **The turners.** Within a go, their pace changes only at a pass. It then moves by 1 to 3 toward the average that their last three jumps called for, rounded down, or toward their top pace if that's lower. They remember a jump just when a rope passes while the jumper is in a leap, between the ropes or running in. An early jump never calls for a slower pace, nor a late one for a faster, unless the jumper's rhythm does. One that's on time calls for no change, unless that rhythm is a whole tick or more off their beat. They tire only at a pass with the jumper in. The ropes turn by just the pace in each tick, and no further in one with a trip.
 - **Good timing.** For as long as every rope of a go has been jumped, and every leap recorded as on time, the pace changes only by falling to the turners' top pace. Measuring the lateness is only tested, and so is measuring the rhythm once a leap has been off.
 - **Ticks.** A move goes on one tick at a time, and ends on exactly its last tick unless a trip stops it. No key cuts it short, and it never ends past the last spot. A move starts only from a key. One that's pressed in a move's last 5 ticks is kept if its move can follow, and refused if not. The last key that was kept starts its move on landing, once, and a refused key changes nothing.
 - **Scoring.** Points are put at stake only as a move ends, and only if a rope passed during its leap. It earns its worth times the multiplier where it lands, or half of that if it repeats the last trick that scored.
@@ -48,7 +48,7 @@ These hold for every tick and every key of a game. The game's tick and key press
 - **That the screen's numbers are true.** Each key's move takes the ticks in its lane, 30 ticks take a second however many keys are pressed, and the timing screen's seconds are a clock's.
 - **The ways in and out.** Every spot is tried at the start of a go, over the range of energy that a rest can leave. The way out from the middle is tried after a well-timed hop, facing either way, over the whole range of energy and pace. Both ranges are sampled.
 - **That the game comes back from Ctrl-Z paused,** and stays just as it was until Enter or P. That's tried on a fake terminal at random moments, and test/suspend.stet does it in the built program, under a shell.
-- The exact pace that a leap calls for, how much a pass tires the turners, and their top pace.
+- The exact pace that a leap calls for, that the turners settle to within 2 of a steady rhythm, how much a pass tires the turners, and their top pace.
 - Where a move lands and which way it then faces, the body's poses, that it's off the ground just during a leap, and that it doesn't shift until a move's first tick.
 - The tables of worth and multipliers, the lanes, the timing screen, pausing, and which key is which move. test/run.stet plays a go in the built program.
 

@@ -188,8 +188,8 @@ test "a run in that's on time doesn't hurry the turners" {
   expect routine.turners.pace == 80
 }
 
-test "the turners keep to a steady jumper's rhythm on average, and swing no more than 5 from it" {
-  period = each(21, 22, 23, 24)
+test "the turners settle to within 2 of a steady jumper's rhythm" {
+  (period, slowest, fastest) = each((21, 84, 87), (22, 81, 83), (23, 77, 79), (24, 74, 77))
   var routine = inside_at(0)
   while not is_time_for(routine, :hop) { routine.tick() }
   for _ in 0..30 {
@@ -198,8 +198,9 @@ test "the turners keep to a steady jumper's rhythm on average, and swing no more
   }
 
   expect routine.outcome is :playing
-  errors = routine.steps.last_items(20).map(step => step.pace - ropes.half_turn / period)
-  expect errors.sum().abs() <= 2 * errors.size and errors.all(error => error.abs() <= 5)
+  paces = routine.steps.last_items(20).map(step => step.pace)
+  expect paces.all(pace => (pace - ropes.half_turn / period).abs() <= 2)
+  expect paces.all(pace => slowest <= pace <= fastest)
 }
 
 test "side hops outside the ropes neither steer nor tire the turners" {

@@ -138,13 +138,21 @@ pub fn Turners.watch_jump(edit self, gap: Int?, late: Int) {
   claim has_one_more_jump(old @asked, @asked)
 
   // An early jump never calls for a slower pace, nor a late one for a faster, unless the jumper's
-  // own rhythm does, by a whole tick or more. So one that's on time calls for no change. A leap can
-  // be at most 5 ticks early, or it would have landed.
-  claim if -5 <= late <= 0 and 0 <= (gap else 0) * @pace < half_turn + @pace {
+  // own rhythm does. A leap can be at most 5 ticks early, or it would have landed.
+  claim if -5 <= late <= 0 and 0 <= (gap else 0) * @pace <= half_turn {
     @asked[@asked.size - 1] >= @pace
   }
 
-  claim if late >= 0 and (gap else half_turn) * @pace > half_turn - @pace {
+  claim if late >= 0 and (gap else half_turn) * @pace >= half_turn {
+    @asked[@asked.size - 1] <= @pace
+  }
+
+  // One that's on time calls for no change, unless that rhythm does by a whole tick or more.
+  claim if late == 0 and 0 <= (gap else 0) * @pace < half_turn + @pace {
+    @asked[@asked.size - 1] >= @pace
+  }
+
+  claim if late == 0 and (gap else half_turn) * @pace > half_turn - @pace {
     @asked[@asked.size - 1] <= @pace
   }
 
@@ -155,8 +163,9 @@ pub fn Turners.watch_jump(edit self, gap: Int?, late: Int) {
   // needn't be a whole number of ticks.
   measured = if gap is some(ticks) { ticks * @pace } else { half_turn }
 
-  // Jumps come at whole ticks, so one that's less than a tick off the beat is as near as it can be.
-  rhythm = if (measured - half_turn).abs() < @pace { half_turn } else { measured }
+  // Jumps come at whole ticks, so one that's on time and less than a tick off the beat is as near
+  // as it can be. Any other counts in full, or the turners would overshoot a steady rhythm.
+  rhythm = if late == 0 and (measured - half_turn).abs() < @pace { half_turn } else { measured }
   thirds = 3 * rhythm + late * @pace
   pace = (3 * half_turn * @pace + thirds / 2) / max(thirds, 1)
   @asked.push(pace.clamp(slowest_pace, fastest_pace))

@@ -49,12 +49,20 @@ fn called_for(pace: Pace, gap: Int, late: Int = 0) -> Int {
   turners.asked[0]
 }
 
-test "a rhythm that's less than a tick off the turners' beat is taken to be their beat" {
+test "on time, a rhythm that's less than a tick off the turners' beat is taken to be their beat" {
   expect [21, 22, 23, 24].map(gap => called_for(80, gap)) == [86, 80, 80, 75]
 }
 
-test "lateness still counts in a rhythm that's taken to be their beat" {
-  expect called_for(80, gap: 22, late: -3) == 84 and called_for(80, gap: 23, late: 3) == 77
+test "the rhythm of a leap that's early or late counts in full" {
+  expect called_for(80, gap: 22, late: -1) == 83 and called_for(80, gap: 22, late: -3) == 86
+  expect called_for(80, gap: 23, late: 3) == 75
+}
+
+test "a go's first jump is taken to be on their beat, however it's timed" {
+  (late, pace) = each((-3, 84), (0, 80), (3, 77))
+  var turners = Turners.new()
+  turners.watch_jump(gap: none, late)
+  expect turners.asked == [pace]
 }
 
 test "a rhythm that's a whole tick off their beat counts in full" {
@@ -65,8 +73,9 @@ test "every jump calls for the pace whose beat is its rhythm plus a third of its
   for pace in slowest_pace..=fastest_pace {
     beat = 60.0 * 30.0 / F64(pace)
     for gap in 10..=70 {
-      rhythm = if (F64(gap) - beat).abs() < 1.0 { beat } else { F64(gap) }
       for late in -5..=5 {
+        rhythm = if late == 0 and (F64(gap) - beat).abs() < 1.0 { beat } else { F64(gap) }
+
         // A half rounds up, even if the float falls just short of it.
         exact = 60.0 * 30.0 / (rhythm + F64(late) / 3.0) + 1e-9
         expect called_for(pace, gap, late) == ropes.nearest_dot(exact).clamp(60, 110)
