@@ -166,10 +166,44 @@ pub fn corners(jumper: Jumper) -> List<Dot> {
   points.map(dot => Dot { ..dot, y: dot.y - lowest + lift })
 }
 
+// A box of dots, from `low` to `high` in each direction.
+pub data Bounds { low: Dot, high: Dot }
+
+pub fn Bounds.has(self, dot: Dot) -> Bool {
+  @low.x <= dot.x <= @high.x and @low.y <= dot.y <= @high.y and @low.z <= dot.z <= @high.z
+}
+
+fn Bounds.joined(self, other: Bounds) -> Bounds {
+  (low, high) = (other.low, other.high)
+  Bounds {
+    low: Dot { x: min(@low.x, low.x), y: min(@low.y, low.y), z: min(@low.z, low.z) },
+    high: Dot { x: max(@high.x, high.x), y: max(@high.y, high.y), z: max(@high.z, high.z) },
+  }
+}
+
 // Each point of the skeleton is fleshed out to a cube of two dots each way.
-fn fleshed_out(points: [Dot]) -> Set<Dot> {
+fn cube(corner: Dot) -> Bounds {
+  Bounds { low: corner, high: Dot { x: corner.x + 1, y: corner.y + 1, z: corner.z + 1 } }
+}
+
+// The dots that the jumper fills. The lanes try thousands of bodies between two frames, so the dots
+// are listed only to be drawn, and a box around them rules most of a rope out.
+pub type Body { corners: List<Dot>, pub readonly bounds: Bounds }
+
+pub fn body(jumper: Jumper) -> Body {
+  points = corners(jumper)
+  var bounds = cube(points[0])
+  for corner in points { bounds = bounds.joined(cube(corner)) }
+  Body { corners: points, bounds }
+}
+
+pub fn Body.has(self, dot: Dot) -> Bool {
+  @bounds.has(dot) and @corners.any(corner => cube(corner).has(dot))
+}
+
+pub fn Body.dots(self) -> Set<Dot> {
   var dots = Set<Dot>()
-  for corner in points {
+  for corner in @corners {
     for part in 0..8 {
       dots.add(Dot { x: corner.x + part % 2, y: corner.y + part / 2 % 2, z: corner.z + part / 4 })
     }
@@ -178,15 +212,12 @@ fn fleshed_out(points: [Dot]) -> Set<Dot> {
   dots
 }
 
-// The dots that the jumper fills.
-pub fn body(jumper: Jumper) -> Set<Dot> { fleshed_out(corners(jumper)) }
-
 // How the skeleton moves in one tick. A foot can travel further than it's thick, so the way is cut
 // into stages that move no point by more than a dot.
-pub type Motion { from: List<Dot>, to: List<Dot> }
+pub type Motion { from: List<Dot>, to: List<Dot>, pub readonly bounds: Bounds }
 
-pub fn Motion.new(from: Jumper, to: Jumper) -> Motion {
-  Motion { from: corners(from), to: corners(to) }
+pub fn Motion.new(from: Body, to: Body) -> Motion {
+  Motion { from: from.corners, to: to.corners, bounds: from.bounds.joined(to.bounds) }
 }
 
 pub fn Motion.stages(self) -> Int {
@@ -202,18 +233,22 @@ pub fn Motion.stages(self) -> Int {
 }
 
 // The body after `stage` of the motion's stages.
-pub fn Motion.body_at(self, stage: Int) -> Set<Dot> {
+pub fn Motion.body_at(self, stage: Int) -> Body {
+  claim result.bounds == @bounds
+
   part = F64(stage) / F64(@stages())
-  fleshed_out(List.filled_by(@from.size, at => {
+  points = List.filled_by(@from.size, at => {
     (start, end) = (@from[at], @to[at])
     Dot {
       x: start.x + nearest_dot(F64(end.x - start.x) * part),
       y: start.y + nearest_dot(F64(end.y - start.y) * part),
       z: start.z + nearest_dot(F64(end.z - start.z) * part),
     }
-  }))
+  })
+
+  Body { corners: points, bounds: @bounds }
 }
 
-pub spec fn Motion.passes_through(self, body: Set<Dot>) -> Bool {
+pub spec fn Motion.passes_through(self, body: Body) -> Bool {
   any stage in 1..@stages() { identical(body, @body_at(stage)) }
 }

@@ -40,8 +40,9 @@ pub proof fn tighter_near_turners(swing: Swing, inner: Along, outer: Along) {
 
 pub fn nearest_dot(length: F64) -> Int { length.round().to_int() else panic("a length is finite") }
 
-// Where a rope is at `x`. A rope that would swing below the ground drags along it.
-pub fn Swing.dot(self, rope: Rope, x: Along) -> Dot {
+// Where a rope is at `x`. A rope that would swing below the ground drags along it. This is
+// inline so that a loop along the rope works out the sine and cosine only once.
+pub inline fn Swing.dot(self, rope: Rope, x: Along) -> Dot {
   turned = match rope {
     :blue => @angle
     :orange => half_turn - @angle

@@ -1,8 +1,8 @@
 // One go at the ropes, from waiting outside them to a trip or a clean exit.
-import ./figure { Motion }
+import ./figure { Body, Bounds, Motion }
 import ./jumper { Jumper }
 import ./moves { Move, air_ticks }
-import ./ropes { Dot, Rope, Swing }
+import ./ropes { Dot, Rope, Swing, half_span }
 import ./scoring
 import ./turners { Pace, Turners, has_one_more_jump }
 
@@ -23,7 +23,7 @@ const early_key_ticks = 5
 
 pub type Routine {
   pub readonly jumper: Jumper,
-  pub readonly body: Set<Dot>,
+  pub readonly body: Body,
   pub readonly turners: Turners,
   pub readonly outcome: Outcome = :playing,
   pub readonly steps: List<Step> = [],
@@ -60,8 +60,18 @@ pub fn Routine.new(turners: Turners) -> Routine {
 // What a clean exit would bank.
 pub fn Routine.points(self) -> Int { @steps.sum(step => step.points) }
 
+// Finds a dot of `rope` that's within `bounds` and is wanted. Most of the rope isn't looked at.
+fn find_dot(swing: Swing, rope: Rope, bounds: Bounds, is_wanted: fn(Dot) -> Bool) -> Dot? {
+  for x in max(bounds.low.x, -half_span)..min(bounds.high.x, half_span) + 1 {
+    dot = swing.dot(rope, x)
+    if bounds.has(dot) and is_wanted(dot) { return dot }
+  }
+
+  none
+}
+
 // Finds a dot that a rope and the body both fill.
-fn find_contact(swing: Swing, body: Set<Dot>) -> Contact? {
+fn find_contact(swing: Swing, body: Body) -> Contact? {
   claim if result is some(contact) {
     swing.dots(contact.rope).has(contact.dot) and body.has(contact.dot)
   }
@@ -70,21 +80,22 @@ fn find_contact(swing: Swing, body: Set<Dot>) -> Contact? {
     every rope: Rope { swing.dots(rope).all(dot => not body.has(dot)) }
   }
 
-  if swing.dots(:blue).first_where(dot => body.has(dot)) is some(dot) {
+  if find_dot(swing, :blue, body.bounds, dot => body.has(dot)) is some(dot) {
     return Contact { rope: :blue, dot }
   }
 
-  Contact { rope: :orange, dot: try swing.dots(:orange).first_where(dot => body.has(dot)) }
+  Contact { rope: :orange, dot: try find_dot(swing, :orange, body.bounds, dot => body.has(dot)) }
 }
 
 // Finds where the body first meets a rope on its way to its next pose, and how it looks there.
-fn find_contact_on_the_way(swing: Swing, motion: Motion) -> (Contact, Set<Dot>)? {
+fn find_contact_on_the_way(swing: Swing, motion: Motion) -> (Contact, Body)? {
   claim if result is some((contact, body)) {
     find_contact(swing, body) == contact and motion.passes_through(body)
   }
 
   claim if result is none { is_clear_on_the_way(swing, motion) }
 
+  if Rope.all.all(rope => find_dot(swing, rope, motion.bounds, _ => true) is none) { return none }
   for stage in 1..motion.stages() {
     body = motion.body_at(stage)
     if find_contact(swing, body) is some(contact) { return (contact, body) }
@@ -325,7 +336,7 @@ pub fn Routine.tick(edit self) {
   // trip, none of those met a rope.
   claim if old @outcome is :playing {
     next = (old @jumper).after_tick()
-    motion = Motion.new(old @jumper, next)
+    motion = Motion.new(old @body, figure.body(next))
     if @outcome is :tripped(_) {
       @jumper == next and (identical(@body, figure.body(next)) or motion.passes_through(@body))
     } else {
@@ -395,16 +406,16 @@ pub fn Routine.tick(edit self) {
 
   if @outcome is not :playing { return }
   @clock += 1
-  was = @jumper
   ended = @jumper.tick()
   kept = if ended is none { none } else { @next_move.take() }
-  if find_contact_on_the_way(@turners.swing(), Motion.new(was, @jumper)) is some((contact, body)) {
+  posed = figure.body(@jumper)
+  if find_contact_on_the_way(@turners.swing(), Motion.new(@body, posed)) is some((contact, body)) {
     // The body stops right there, so the screen shows the touch.
     (@outcome, @body) = (:tripped(contact), body)
     return
   }
 
-  @body = figure.body(@jumper)
+  @body = posed
   if @sweep() is some(contact) {
     @outcome = :tripped(contact)
     return

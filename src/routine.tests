@@ -271,7 +271,7 @@ test "however a trick is timed, no rope slips past a jumper who's on the ground"
     rope = helpers.next_rope(routine)
     routine.tick()
     if routine.outcome is :playing and helpers.next_rope(routine) != rope {
-      expect routine.body.all(dot => dot.y > 0)
+      expect routine.body.dots().all(dot => dot.y > 0)
     }
   }
 

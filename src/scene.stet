@@ -86,7 +86,8 @@ fn end_view(swing: Swing, body: Set<Dot>) -> Picture {
 // Draws both views, with their titles on row `top` and the ground below them.
 pub fn draw(edit frame: tui.Frame, top: Int, routine: Routine) {
   swing = routine.turners.swing()
-  var side = side_view(swing, routine.body), end = end_view(swing, routine.body)
+  body = routine.body.dots()
+  var side = side_view(swing, body), end = end_view(swing, body)
   if routine.outcome is :tripped(contact) {
     side.plot(side_middle + contact.dot.x, contact.dot.y, :contact)
     end.plot(end_middle + contact.dot.z, contact.dot.y, :contact)

@@ -56,9 +56,9 @@ test "every dot that could cause a trip is on the screen" {
   helpers.wait(edit routine, each(0, 7))
   frame = drawn(routine)
   ropes_dots = Rope.all.flat_map(rope => routine.turners.swing().dots(rope))
-  for dot in ropes_dots + routine.body.keys() {
+  for dot in ropes_dots + routine.body.dots().keys() {
     expect color_at(frame, side_middle + dot.x, dot.y) is not none
-    if routine.body.any(part => part.x == dot.x) {
+    if routine.body.dots().any(part => part.x == dot.x) {
       expect color_at(frame, 2 * end_left + end_middle + dot.z, dot.y) is not none
     }
   }
@@ -72,7 +72,8 @@ test "between the turners, the side view has the ropes' dots and the body's, and
   for _ in 0..12 {
     helpers.wait(edit routine, 5)
     frame = drawn(routine)
-    dots = Rope.all.flat_map(rope => routine.turners.swing().dots(rope)) + routine.body.keys()
+    dots =
+      Rope.all.flat_map(rope => routine.turners.swing().dots(rope)) + routine.body.dots().keys()
     filled = Set.of(dots.map(dot => (dot.x, dot.y)))
     for y in 0..4 * picture_rows {
       for x in -half_span..=half_span {
@@ -81,7 +82,7 @@ test "between the turners, the side view has the ropes' dots and the body's, and
     }
 
     // The end view has all of those that are level with the body.
-    level = Set.of(routine.body.map(dot => dot.x))
+    level = Set.of(routine.body.dots().map(dot => dot.x))
     for dot in dots.filter(dot => level.has(dot.x)) {
       expect color_at(frame, 2 * end_left + end_middle + dot.z, dot.y) is not none
     }
@@ -91,7 +92,7 @@ test "between the turners, the side view has the ropes' dots and the body's, and
 }
 
 test "the ropes fit in both views at every angle" {
-  body = figure.body(Jumper.new())
+  body = figure.body(Jumper.new()).dots()
   for angle in 0..ropes.full_turn {
     swing = Swing { angle, bow: ropes.most_bow }
     expect side_view(swing, body) succeeds
@@ -105,7 +106,7 @@ fn expect_in_view(edit jumper: Jumper, move: Move) {
   swing = Turners.new().swing()
   for _ in 0..move.ticks {
     _ = jumper.tick()
-    body = figure.body(jumper)
+    body = figure.body(jumper).dots()
     expect side_view(swing, body) succeeds
     expect end_view(swing, body) succeeds
   }
