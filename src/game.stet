@@ -1,4 +1,5 @@
 // A game of three goes, and the points that have been banked.
+import ./forecast { Forecast }
 import ./moves { Move }
 import ./routine { Routine }
 import ./turners { Energy, Turners, full_energy }
@@ -7,6 +8,7 @@ pub const goes_in_a_game = 3
 
 pub type Game {
   pub readonly routine: Routine,
+  pub readonly forecast: Forecast,
   pub readonly go: Int = 1,
   pub readonly banked: Int = 0,
 }
@@ -20,7 +22,8 @@ pub fn Game.new() -> Game {
   claim result.routine.turners.asked.is_empty()
   claim identical(result.routine, Routine.new(result.routine.turners))
 
-  Game { routine: Routine.new(Turners.new()) }
+  routine = Routine.new(Turners.new())
+  Game { routine, forecast: Forecast.new(routine) }
 }
 
 pub fn Game.is_over(self) -> Bool { @go >= goes_in_a_game and @routine.outcome is not :playing }
@@ -29,13 +32,16 @@ pub fn Game.press(edit self, move: Move) {
   claim @banked == old @banked and @routine.outcome == old @routine.outcome
 
   // A key does just what it does to the routine, so `Routine.press`'s claims hold for the game.
-  claim if (old @routine).after_press(move) returns pressed {
-    succeeds and identical(self, Game { ..old self, routine: pressed })
+  claim if (old @routine).after_press(move) returns after {
+    succeeds and identical(self, Game { ..old self, routine: after, forecast: @forecast })
   } else {
     fails and identical(self, old self)
   }
 
-  @routine.press(move)
+  pressed = @routine.after_press(move)
+
+  // A key that's held down is kept over and over, and needs no new forecast.
+  if pressed != @routine { (@routine, @forecast) = (pressed, Forecast.new(pressed)) }
 }
 
 pub fn Game.tick(edit self) {
@@ -54,6 +60,7 @@ pub fn Game.tick(edit self) {
 
   if @routine.outcome is not :playing { return }
   @routine.tick()
+  @forecast.tick()
   if @routine.outcome is :clean { @banked += @routine.points() }
 }
 
@@ -80,6 +87,7 @@ pub fn Game.next_go(edit self) {
 
   if @routine.outcome is :playing or @is_over() { return }
   @routine = Routine.new(Turners.new(after_rest(@routine.turners.energy)))
+  @forecast = Forecast.new(@routine)
   @go += 1
 }
 

@@ -1,12 +1,6 @@
 import ./helpers { enter_at, is_time_for, perform_in_time }
 
-fn Game.play(edit self, moves: [Move]) {
-  for move in moves {
-    while @routine.outcome is :playing and not is_time_for(@routine, move) { @tick() }
-    @press(move)
-    for _ in 0..move.ticks { @tick() }
-  }
-}
+fn Game.play(edit self, moves: [Move]) { helpers.play_in_time(edit self, moves) }
 
 fn Game.stand(edit self) {
   for _ in 0..60 { @tick() }

@@ -1,4 +1,5 @@
 // A player with good timing, and jumpers and turners in any state, for the tests.
+import ./game { Game }
 import ./jumper { Jumper }
 import ./moves { Move, air_ticks }
 import ./ropes { Rope, half_turn }
@@ -101,4 +102,41 @@ pub fn turned_to(take turners: Turners, angle: Int) -> Turners {
     if left == 0 { return turners }
     _ = turners.turn(min(left, half_turn - 1), has_jumper: false)
   }
+}
+
+// Lets the go run on to `tick`, or until it ends.
+pub fn play_until(edit game: Game, tick: Int) {
+  while game.routine.outcome is :playing and game.routine.clock < tick { game.tick() }
+}
+
+// Presses each move's key at its tick, and stops at the last.
+pub fn press_at(edit game: Game, keys: [(Int, Move)]) {
+  for (tick, move) in keys {
+    play_until(edit game, tick)
+    game.press(move)
+  }
+}
+
+// A new game in which the jumper has just started to run in at spot 1, facing right.
+pub fn opening() -> Game {
+  var game = Game.new()
+  press_at(edit game, [(0, :hop_right), (50, :run_in)])
+  game
+}
+
+// Waits for the moment for each move, and does it.
+pub fn play_in_time(edit game: Game, moves: [Move]) {
+  for move in moves {
+    while game.routine.outcome is :playing and not is_time_for(game.routine, move) { game.tick() }
+    game.press(move)
+    for _ in 0..move.ticks { game.tick() }
+  }
+}
+
+// The opening, and then 90 hops that are all on time.
+pub fn worn_out() -> Game {
+  var game = opening()
+  play_until(edit game, 75)
+  play_in_time(edit game, List.filled(90, Move.hop))
+  game
 }

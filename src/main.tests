@@ -110,10 +110,10 @@ test "Ctrl-Z comes back paused, every time, and Enter carries on with the hop an
 
 test "the opening screen is still waiting after Ctrl-Z" {
   run_as_written()
-  var app = App {}
+  var app = App.new()
   suspend_at(1s)
   screens = watch(edit app, [1300ms, 5s])
-  expect screens[0].is_blank() and is_pause_screen(screens[1]) and app == App {}
+  expect screens[0].is_blank() and is_pause_screen(screens[1]) and app == App.new()
 }
 
 test "Ctrl-Z pauses the timing screen, and P brings it back" {

@@ -28,7 +28,7 @@ pub type Routine {
   pub readonly outcome: Outcome = :playing,
   pub readonly steps: List<Step> = [],
   // The ticks since this go began, and the one at which the last jump over a rope peaked.
-  clock: Int = 0,
+  pub readonly clock: Int = 0,
   last_peak: Int? = none,
   // The lateness of the current move's leaps so far.
   lateness: List<Int> = [],
@@ -437,7 +437,7 @@ pub fn Routine.after_tick(self) -> Routine {
   next
 }
 
-// The same, for a key. It fails if the key is refused.
+// The go as a key would leave it. It fails if the key is refused.
 pub fn Routine.after_press(self, move: Move) -> Routine {
   var next = copy self
   next.press(move)

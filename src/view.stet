@@ -19,12 +19,14 @@ const screen_rows = 24
 const notice_ticks = 45
 
 pub data App {
-  game: Game = Game.new(),
+  game: Game,
   best: Int = 0,
   is_paused: Bool = true,
   notice: Text = "",
   notice_ticks_left: Size = 0,
 }
+
+pub fn App.new() -> App { App { game: Game.new() } }
 
 // Caps Lock makes no difference.
 fn is_letter_pressed(lower: Char) -> Bool {

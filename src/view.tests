@@ -2,7 +2,9 @@
 import extra/tui
 import ./helpers
 
-type Player { app: App = App { is_paused: false }, session: ui.Session = ui.Session.new((80, 24)) }
+type Player { app: App, session: ui.Session = ui.Session.new((80, 24)) }
+
+fn Player.new() -> Player { Player { app: App { game: Game.new(), is_paused: false } } }
 
 fn Player.screen(edit self) -> Text {
   @session.render((edit provider) => with ui.View = edit provider { show(edit @app) }).text()
@@ -44,7 +46,7 @@ fn Player.play(edit self, steps: [(Str, Move)]) {
 }
 
 test "the ropes turn, seen from the side and the end" {
-  var player = Player {}
+  var player = Player.new()
   before = player.screen()
   expect before.contains("from the side") and before.contains("from the end")
   player.wait(3)
@@ -52,7 +54,7 @@ test "the ropes turn, seen from the side and the end" {
 }
 
 test "the screen shows the playground as it is after each tick, up to the trip" {
-  var player = Player {}
+  var player = Player.new()
   player.play([("\r", :run_in)])
   for _ in 0..25 {
     player.wait(1)
@@ -74,7 +76,7 @@ test "each key starts its move" {
     ("\r", Move.run_out),
   )
 
-  var player = Player {}
+  var player = Player.new()
   player.play([("\r", :run_in)])
   player.press(key)
   expect player.app.game.routine.jumper.move == move
@@ -82,7 +84,7 @@ test "each key starts its move" {
 
 test "the ropes pass 80 times a minute at a pace of 80, however many keys are pressed" {
   keys = each("", "t", "n")
-  var player = Player {}
+  var player = Player.new()
   expect player.screen().contains("pace 80")
   var passes = 0
   for _ in 0..305 {
@@ -114,7 +116,7 @@ test "each move takes the ticks that its lane states, before it starts and while
     ("\r", "Enter", Move.run_out),
   )
 
-  var player = Player {}
+  var player = Player.new()
   if move is not :run_in { player.play([("\r", :run_in)]) }
   while not helpers.is_time_for(player.app.game.routine, move) { player.wait(1) }
   stated = player.stated_ticks(label)
@@ -129,7 +131,7 @@ test "each move takes the ticks that its lane states, before it starts and while
 }
 
 test "the timing screen's seconds are those of a clock" {
-  var player = Player {}, ms = 0
+  var player = Player.new(), ms = 0
   for (key, move) in [
     ("\r", Move.run_in),
     (" ", Move.hop),
@@ -152,7 +154,7 @@ test "the timing screen's seconds are those of a clock" {
 }
 
 test "Enter in the last ticks of the run in starts the run out" {
-  var player = Player {}
+  var player = Player.new()
   while not helpers.is_time_for(player.app.game.routine, :run_in, late: 3) { player.wait(1) }
   player.press("\r")
   player.wait(Move.run_in.ticks - 1)
@@ -163,7 +165,7 @@ test "Enter in the last ticks of the run in starts the run out" {
 
 // Presses `keys` in the last ticks of a side hop to the last spot, and lets the jumper land.
 fn land_by_turner(keys: Str) -> Player {
-  var player = Player {}
+  var player = Player.new()
   player.play([("\x1b[C", :hop_right), ("\x1b[C", :hop_right), ("\r", :run_in)])
   while not helpers.is_time_for(player.app.game.routine, :hop_right) { player.wait(1) }
   player.press("\x1b[C")
@@ -190,7 +192,7 @@ test "of two keys that are kept, the later counts" {
 }
 
 test "a game goes from a clean exit through two trips to a new game, which keeps the best score" {
-  var player = Player {}
+  var player = Player.new()
   player.play([("\r", :run_in), (" ", :hop), ("t", :turn)])
   expect player.screen().contains("at stake 40") and player.screen().contains("banked 0")
   player.play([("\r", :run_out)])
@@ -209,7 +211,7 @@ test "a game goes from a clean exit through two trips to a new game, which keeps
 }
 
 test "N does nothing until a go has ended, even in the last one" {
-  var player = Player {}
+  var player = Player.new()
   for _ in 0..3 {
     for step in [("\r", Move.run_in), (" ", Move.hop), ("t", Move.turn), ("\r", Move.run_out)] {
       before = player.screen()
@@ -226,7 +228,7 @@ test "N does nothing until a go has ended, even in the last one" {
 }
 
 test "a clean exit shows the routine's timing, which scrolls if it's long" {
-  var player = Player {}
+  var player = Player.new()
   player.play([("\r", :run_in), ("t", :turn)])
   for _ in 0..25 { player.play([(" ", :hop)]) }
   player.play([("\r", :run_out)])
@@ -238,7 +240,7 @@ test "a clean exit shows the routine's timing, which scrolls if it's long" {
 }
 
 test "the game opens on the rules, which fit the screen" {
-  var player = Player { app: App {} }
+  var player = Player { app: App.new() }
   expect player.screen().contains("Enter plays") and not player.screen().contains("…")
   expect player.screen().contains("handspring, two spots forward and usually over two passes")
   player.press("\r")
@@ -246,7 +248,7 @@ test "the game opens on the rules, which fit the screen" {
 }
 
 test "a pause or a small terminal stops the ropes until the player carries on" {
-  var player = Player {}
+  var player = Player.new()
   player.play([("\r", :run_in)])
   before = player.screen()
   size = each((80, 24), (79, 24), (80, 23))
@@ -260,7 +262,7 @@ test "a pause or a small terminal stops the ropes until the player carries on" {
 }
 
 test "a larger terminal shows the same screen, in its middle" {
-  var player = Player {}
+  var player = Player.new()
   small = player.screen()
   player.session.resize((100, 30))
   large = player.screen()
@@ -271,7 +273,7 @@ test "a larger terminal shows the same screen, in its middle" {
 
 test "the top row shows the turners' pace, its trend and their energy, and what's at stake" {
   (late, trend) = each((-3, "↑"), (3, "↓"))
-  var player = Player {}
+  var player = Player.new()
   player.play([("\r", :run_in)])
   for _ in 0..2 {
     while not helpers.is_time_for(player.app.game.routine, :hop, late) { player.wait(1) }
@@ -289,7 +291,7 @@ test "the top row shows the turners' pace, its trend and their energy, and what'
 }
 
 test "a key that's refused says why, for a moment" {
-  var player = Player {}
+  var player = Player.new()
   player.press("h")
   expect player.screen().contains("Press Enter to run in")
   player.wait(notice_ticks + 1)
@@ -306,7 +308,7 @@ test "a new go doesn't open with the reason for a key that was refused in the la
 }
 
 test "any keys can be pressed on a screen of any size" (choices: List<u8>, columns: u8, rows: u8) {
-  var player = Player {}
+  var player = Player.new()
   player.play([("\r", :run_in)])
   for choice in choices.first_items(20) {
     player.press(["\r", " ", "\x1b[C", "\x1b[D", "t", "h", "n", "p"][choice % 8])
