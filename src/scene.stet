@@ -83,7 +83,8 @@ fn end_view(swing: Swing, body: Set<Dot>) -> Picture {
   picture
 }
 
-// Draws both views, with their titles on row `top` and the ground below them.
+// Draws both views from row `top`, with the ground below them. Their titles go in the top corners,
+// which the ropes don't reach.
 pub fn draw(edit frame: tui.Frame, top: Int, routine: Routine) {
   swing = routine.turners.swing()
   body = routine.body.dots()
@@ -96,10 +97,10 @@ pub fn draw(edit frame: tui.Frame, top: Int, routine: Routine) {
   faint = Ink.faint.style()
   frame.put(1, top, "from the side", faint)
   frame.put(end_left, top, "from the end", faint)
-  side.put_on(edit frame, 0, top + 1)
-  end.put_on(edit frame, end_left, top + 1)
+  side.put_on(edit frame, 0, top)
+  end.put_on(edit frame, end_left, top)
 
-  ground = top + 1 + picture_rows
+  ground = top + picture_rows
   frame.put(0, ground, "▔".repeat(side_columns), faint)
   frame.put(end_left, ground, "▔".repeat(end_columns), faint)
   for spot in -last_spot..=last_spot {

@@ -7,7 +7,7 @@ import ./turners { Turners }
 // Reads a dot back from the screen, and returns its color if it's there.
 fn color_at(frame: tui.Frame, across: Int, up: Int) -> tui.Color? {
   var column = 0
-  for run in frame.runs()[picture_rows - up / 4] {
+  for run in frame.runs()[picture_rows - 1 - up / 4] {
     for glyph in run.text.chars {
       if column == across / 2 {
         number = [[7, 3, 2, 1], [8, 6, 5, 4]][across % 2][up % 4]  // as braille numbers its dots
@@ -97,6 +97,13 @@ test "the ropes fit in both views at every angle" {
     swing = Swing { angle, bow: ropes.most_bow }
     expect side_view(swing, body) succeeds
     expect end_view(swing, body) succeeds
+  }
+}
+
+test "the ropes never reach the titles" {
+  for angle in 0..ropes.full_turn by 10 {
+    shown = drawn(Routine.new(helpers.turned_to(Turners.new(), angle))).text()
+    expect shown.contains("from the side") and shown.contains("from the end")
   }
 }
 

@@ -52,8 +52,8 @@ fn caught_while(jumper: Jumper) -> Str {
   }
 }
 
-// Fills two rows.
-pub fn draw_advice(edit frame: tui.Frame, row: Int, game: Game) {
+// Says what to do, or how the go ended, in one row.
+pub fn draw_headline(edit frame: tui.Frame, row: Int, game: Game) {
   routine = game.routine
   (headline, style) = match routine.outcome {
     :clean => ("Clean exit! {routine.points()} points banked.", good)
@@ -74,9 +74,13 @@ pub fn draw_advice(edit frame: tui.Frame, row: Int, game: Game) {
   }
 
   frame.put(1, row, headline, style)
+}
+
+// Says how to carry on once the go has ended, in one row.
+pub fn draw_prompt(edit frame: tui.Frame, row: Int, game: Game) {
   if game.is_over() {
-    frame.put(1, row + 1, "Game over, with {game.banked} points. Press N for a new game.", bold)
-  } else if routine.outcome is not :playing {
-    frame.put(1, row + 1, "Press N for your next go.", plain)
+    frame.put(1, row, "Game over, with {game.banked} points. Press N for a new game.", bold)
+  } else if game.routine.outcome is not :playing {
+    frame.put(1, row, "Press N for your next go.", plain)
   }
 }

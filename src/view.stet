@@ -83,18 +83,20 @@ fn show_ropes(app: App) {
   ui.canvas((edit frame) => {
     status.draw_scores(edit frame, 0, app.game, app.best)
     scene.draw(edit frame, 1, app.game.routine)
-    status.draw_advice(edit frame, 15, app.game)
+    status.draw_headline(edit frame, 14, app.game)
+    frame.put(1, 15, "Press a key when a pass is in its raised part.", Ink.faint.style())
+    frame.put(55, 15, "P pause and help  Q quit", Ink.faint.style())
+    status.draw_prompt(edit frame, 16, app.game)
     if app.game.routine.outcome is :playing { frame.put(1, 16, app.notice, Ink.orange.style()) }
     lanes.draw(edit frame, 17, app.game.routine)
-    frame.put(1, 23, "Press a key when a pass is in its raised part.", Ink.faint.style())
-    frame.put(55, 23, "P pause and help  Q quit", Ink.faint.style())
   })
 }
 
 fn show_timing(app: App) {
   ui.canvas(height: :fixed(5), (edit frame) => {
     status.draw_scores(edit frame, 0, app.game, app.best)
-    status.draw_advice(edit frame, 2, app.game)
+    status.draw_headline(edit frame, 2, app.game)
+    status.draw_prompt(edit frame, 3, app.game)
   })
 
   timing.show(app.game.routine.steps)

@@ -60,7 +60,7 @@ test "the screen shows the playground as it is after each tick, up to the trip" 
     player.wait(1)
     var frame = tui.Frame.new((80, 24))
     scene.draw(edit frame, 1, player.app.game.routine)
-    expect player.screen().lines()[1..15] == frame.text().lines()[1..15]
+    expect player.screen().lines()[1..14] == frame.text().lines()[1..14]
   }
 
   expect player.app.game.routine.outcome is :tripped(_)
