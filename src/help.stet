@@ -14,8 +14,8 @@ const rules = """
     T       turn, to face the other way
     H       handspring, two spots forward and usually over two passes
 
-  Each move has a lane, and the ropes' passes slide along it:  │▁▆▆▆▆▆┃▆▆▆▆▆▁▁
-  Press its key when a pass is in the middle of the raised part.
+  Each key has a lane, whose marks slide left to a line:  │  ▆▆▆▆●▆▆▆▆▆ ┃
+  Press while a mark is on the line, and that move is safe. The dot is on time.
 
   The turners follow your feet. Jump early to hurry them, or late to slow them.
   A handspring fits best at a pace of 90. As they tire, they slow down and the

@@ -109,8 +109,8 @@ test "each move takes the ticks that its lane states, before it starts and while
   (key, label, move) = each(
     ("\r", "Enter", Move.run_in),
     (" ", "Space", Move.hop),
-    ("\x1b[D", "← →", Move.hop_left),
-    ("\x1b[C", "← →", Move.hop_right),
+    ("\x1b[D", "←", Move.hop_left),
+    ("\x1b[C", "→", Move.hop_right),
     ("t", "T", Move.turn),
     ("h", "H", Move.handspring),
     ("\r", "Enter", Move.run_out),

@@ -63,22 +63,21 @@ fn Shell.play_until(edit self, is_ready: fn(Str) -> Bool) {
   }
 }
 
-// The part of a lane that's still to come, with a character for each tick.
+// A lane from its line on, with a character for each tick.
 fn lane(screen: Str, key: Str) -> List<Char> {
   line = screen.lines().first_where(line => line.starts_with(" {key} ")) else return []
-  copy line.char_list()[32..]
+  copy line.char_list()[31..]
 }
 
-// Whether a pass is in the middle of the raised part of a lane, or just past it.
-fn is_time_for(screen: Str, key: Str, peak: Int) -> Bool {
-  lane(screen, key).find('┃') is some(at) and peak - 2 <= at + 1 <= peak
+// Whether a lane's dot is on the line, or about to be.
+fn is_time_for(screen: Str, key: Str) -> Bool { lane(screen, key).find('●') is some(..=1) }
+
+fn ticks_to_next_hop(screen: Str) -> Int {
+  lane(screen, "Space").find_where(mark => mark is '▆' | '●') else -1
 }
 
-fn hop_ticks_left(screen: Str) -> Int {
-  (lane(screen, "Space").find_last_where(mark => mark is '▁' | '▆') else -1) + 1
-}
-
-fn is_hop_in_the_air(screen: Str) -> Bool { 2 < hop_ticks_left(screen) < 13 }
+// The next hop is safe from about 18 ticks after the start of one that's on time.
+fn is_hop_in_the_air(screen: Str) -> Bool { 7 < ticks_to_next_hop(screen) < 16 }
 
 // Presses Ctrl-Z, types fg, waits, and presses Enter. Returns the ropes' last frame before all of
 // that, and their first one after it.
@@ -101,12 +100,10 @@ fn Shell.suspend_and_resume(edit self) -> (Text, Text) {
 }
 
 fn Shell.suspend_during_a_hop(edit self) {
-  @play_until(
-    screen => is_time_for(screen, "Enter", 18) and lane(screen, "key").find('O') is some(..18)
-  )
+  @play_until(screen => is_time_for(screen, "Enter"))
   @type_keys("\r")
   for ready in ["Jump every rope", "at stake 10"] {
-    @play_until(screen => screen.contains(ready) and is_time_for(screen, "Space", 7))
+    @play_until(screen => screen.contains(ready) and is_time_for(screen, "Space"))
     @type_keys(" ")
   }
 
@@ -116,7 +113,7 @@ fn Shell.suspend_during_a_hop(edit self) {
     if not is_hop_in_the_air(before) { fail Mistimed {} }
 
     // A tick that falls due along with the Ctrl-Z may not have been drawn.
-    is_same_tick = after == before or hop_ticks_left(after) == hop_ticks_left(before) - 1
+    is_same_tick = after == before or ticks_to_next_hop(after) == ticks_to_next_hop(before) - 1
     if not is_same_tick or not after.contains("at stake 10") { panic("{before}\nbecame\n{after}") }
   }
 
