@@ -320,3 +320,24 @@ test "any keys can be pressed on a screen of any size" (choices: List<u8>, colum
   player.press("q")
   expect player.session.has_quit()
 }
+
+const lane_keys: List<Str> = ["\r", " ", "\x1b[D", "\x1b[C", "t", "h"]
+const lane_moves: List<Move> = [:run_out, :hop, :hop_left, :hop_right, :turn, :handspring]
+
+// Reads what's on the line in one of the six lanes.
+fn Player.is_marked(edit self, lane: Int) -> Bool {
+  @screen().lines()[18 + lane].char_list()[31] is '▆' | '●'
+}
+
+test "a key gets its move done even at the last instant that its mark is on the line" {
+  lane = each(0..6)
+  var player = Player.new()
+  player.play([("\r", :run_in)])
+  while not player.is_marked(lane) { player.wait(1) }
+  while player.app.game.forecast.mark(lane_moves[lane], 1) is not :blank { player.wait(1) }
+  expect player.is_marked(lane)
+  player.session.advance(tick_time - 1ms)
+  player.press(lane_keys[lane])
+  player.wait(lane_moves[lane].ticks)
+  expect player.app.game.routine.steps.map(step => step.move) == [:run_in, lane_moves[lane]]
+}
