@@ -1,5 +1,6 @@
 // A game of three goes, and the points that have been banked.
 import ./forecast { Forecast }
+import ./history { History }
 import ./moves { Move }
 import ./routine { Routine }
 import ./turners { Energy, Turners, full_energy }
@@ -9,6 +10,7 @@ pub const goes_in_a_game = 3
 pub type Game {
   pub readonly routine: Routine,
   pub readonly forecast: Forecast,
+  pub readonly history: History,
   pub readonly go: Int = 1,
   pub readonly banked: Int = 0,
 }
@@ -23,7 +25,7 @@ pub fn Game.new() -> Game {
   claim identical(result.routine, Routine.new(result.routine.turners))
 
   routine = Routine.new(Turners.new())
-  Game { routine, forecast: Forecast.new(routine) }
+  Game { routine, forecast: Forecast.new(routine), history: History.new(routine) }
 }
 
 pub fn Game.is_over(self) -> Bool { @go >= goes_in_a_game and @routine.outcome is not :playing }
@@ -33,15 +35,22 @@ pub fn Game.press(edit self, move: Move) {
 
   // A key does just what it does to the routine, so `Routine.press`'s claims hold for the game.
   claim if (old @routine).after_press(move) returns after {
-    succeeds and identical(self, Game { ..old self, routine: after, forecast: @forecast })
+    succeeds and identical(self, Game {
+      ..old self,
+      routine: after,
+      forecast: @forecast,
+      history: @history,
+    })
   } else {
     fails and identical(self, old self)
   }
 
+  if @routine.outcome is not :playing { return }
   pressed = @routine.after_press(move)
 
   // A key that's held down is kept over and over, and needs no new forecast.
   if pressed != @routine { (@routine, @forecast) = (pressed, Forecast.new(pressed)) }
+  @history.note_press(@routine)
 }
 
 pub fn Game.tick(edit self) {
@@ -61,6 +70,7 @@ pub fn Game.tick(edit self) {
   if @routine.outcome is not :playing { return }
   @routine.tick()
   @forecast.tick()
+  @history.note_tick(@routine)
   if @routine.outcome is :clean { @banked += @routine.points() }
 }
 
@@ -88,6 +98,7 @@ pub fn Game.next_go(edit self) {
   if @routine.outcome is :playing or @is_over() { return }
   @routine = Routine.new(Turners.new(after_rest(@routine.turners.energy)))
   @forecast = Forecast.new(@routine)
+  @history = History.new(@routine)
   @go += 1
 }
 

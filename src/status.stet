@@ -1,7 +1,6 @@
 // The words around the playground: the scores, how the turners are doing, and what to do next.
 import extra/tui
 import ./game { Game, goes_in_a_game }
-import ./jumper { Jumper }
 import ./moves { air_ticks }
 import ./picture { Ink }
 import ./turners { Turners, full_energy }
@@ -39,8 +38,10 @@ pub fn draw_scores(edit frame: tui.Frame, row: Int, game: Game, best: Int) {
 }
 
 // What the jumper was doing when a rope caught them.
-fn caught_while(jumper: Jumper) -> Str {
-  move = jumper.move else return "standing"
+fn caught_while(game: Game) -> Str {
+  jumper = game.routine.jumper
+  if game.history.verdict is none { return "standing" }
+  move = jumper.move else return "after you landed"  // It was the move's last tick.
   if move.time_aloft(jumper.elapsed) is some(aloft) {
     return if aloft < air_ticks / 2 { "on the way up" } else { "on the way down" }
   }
@@ -59,7 +60,7 @@ pub fn draw_headline(edit frame: tui.Frame, row: Int, game: Game) {
     :clean => ("Clean exit! {routine.points()} points banked.", good)
     :tripped(contact) => {
       lost = if routine.points() > 0 { " {routine.points()} points lost." } else { "" }
-      how = caught_while(routine.jumper)
+      how = caught_while(game)
       ("The {contact.rope.name} rope caught you {how}.{lost}", Ink.contact.style())
     }
     :playing => {
@@ -74,6 +75,15 @@ pub fn draw_headline(edit frame: tui.Frame, row: Int, game: Game) {
   }
 
   frame.put(1, row, headline, style)
+}
+
+// Says when to press, or what went wrong, in the left part of a row.
+pub fn draw_coaching(edit frame: tui.Frame, row: Int, game: Game) {
+  if game.history.verdict is some(verdict) {
+    frame.put(1, row, verdict.in_words(), bold)
+  } else if game.routine.outcome is :playing {
+    frame.put(1, row, "Press a key while its mark is on the line.", Ink.faint.style())
+  }
 }
 
 // Says how to carry on once the go has ended, in one row.

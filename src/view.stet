@@ -84,7 +84,7 @@ fn show_ropes(app: App) {
     status.draw_scores(edit frame, 0, app.game, app.best)
     scene.draw(edit frame, 1, app.game.routine)
     status.draw_headline(edit frame, 14, app.game)
-    frame.put(1, 15, "Press a key while its mark is on the line.", Ink.faint.style())
+    status.draw_coaching(edit frame, 15, app.game)
     frame.put(55, 15, "P pause and help  Q quit", Ink.faint.style())
     status.draw_prompt(edit frame, 16, app.game)
     if app.game.routine.outcome is :playing { frame.put(1, 16, app.notice, Ink.orange.style()) }

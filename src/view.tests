@@ -341,3 +341,37 @@ test "a key gets its move done even at the last instant that its mark is on the 
   player.wait(lane_moves[lane].ticks)
   expect player.app.game.routine.steps.map(step => step.move) == [:run_in, lane_moves[lane]]
 }
+
+// Lets time pass a tick at a time, and presses each key at its tick of the go.
+fn Player.press_at(edit self, keys: [(Int, Str)]) {
+  for (tick, key) in keys {
+    @wait(tick - @app.game.routine.clock)
+    @press(key)
+  }
+}
+
+// The opening, a hop, and a handspring that's too early.
+fn after_early_handspring() -> Player {
+  var player = Player.new()
+  player.press_at([(0, "\x1b[C"), (50, "\r"), (83, " "), (102, "h")])
+  player.wait(40)
+  player
+}
+
+test "a trip during a move shows its verdict, until the next go" {
+  var player = after_early_handspring()
+  expect player.app.game.routine.clock == 134 and player.screen().contains("10 points lost.")
+  expect player.screen().contains("Your handspring was 4 ticks early.")
+  player.press("n")
+  expect not player.screen().contains("Your handspring")
+}
+
+test "a trip on a move's last tick has a verdict, and one on the next tick is while standing" {
+  (tick, how) = each((76, "after you landed"), (75, "standing"))
+  var player = Player.new()
+  player.press_at([(0, "\x1b[C"), (50, "\r"), (tick, " ")])
+  player.wait(20)
+  expect player.app.game.routine.clock == 90 and player.screen().contains("caught you {how}.")
+  expect player.screen().contains("Your hop was 3 ticks early.") == (tick == 76)
+  expect player.screen().contains("Your ") == (tick == 76)
+}

@@ -1,0 +1,43 @@
+// What a go remembers, to say what went wrong after a trip.
+import ./moves { Move }
+import ./routine { Routine }
+import ./verdict { Verdict, judge }
+
+// A move that hasn't finished, the tick at which its key was pressed, and the go as it began.
+data Attempt { move: Move, pressed_at: Int, start: Routine }
+
+pub type History {
+  // The go as the last finished move began, or at its start if none has finished.
+  pub readonly checkpoint: Routine,
+  // This is none until a trip catches the jumper during a move.
+  pub readonly verdict: Verdict? = none,
+  attempt: Attempt? = none,
+  // The tick of the last key that wasn't refused.
+  pressed_at: Int,
+}
+
+pub fn History.new(routine: Routine) -> History {
+  History { checkpoint: routine, pressed_at: routine.clock }
+}
+
+fn History.note_start(edit self, routine: Routine) {
+  if @attempt is none and routine.jumper.move is some(move) {
+    @attempt = Attempt { move, pressed_at: @pressed_at, start: routine }
+  }
+}
+
+// Takes note of the go after a key has started its move or been kept.
+pub fn History.note_press(edit self, routine: Routine) {
+  @pressed_at = routine.clock
+  @note_start(routine)
+}
+
+// Takes note of the go after a tick. A move that trips on its last tick hasn't finished.
+pub fn History.note_tick(edit self, routine: Routine) {
+  if routine.outcome is :tripped(_) {
+    @verdict = @attempt.map(attempt => judge(@checkpoint, attempt.move, attempt.pressed_at))
+  } else if routine.jumper.elapsed == 0 and @attempt.take() is some(finished) {
+    @checkpoint = finished.start
+    @note_start(routine)
+  }
+}
