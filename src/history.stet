@@ -1,4 +1,4 @@
-// What a go remembers, to say what went wrong after a trip.
+// What a go remembers, to say what went wrong after a trip and to go back for practice.
 import ./moves { Move }
 import ./routine { Routine }
 import ./verdict { Verdict, judge }
@@ -16,8 +16,11 @@ pub type History {
   pressed_at: Int,
 }
 
+// Starts from the beginning of a go, or from a checkpoint, whose move is under way.
 pub fn History.new(routine: Routine) -> History {
-  History { checkpoint: routine, pressed_at: routine.clock }
+  var history = History { checkpoint: routine, pressed_at: routine.clock }
+  history.note_start(routine)
+  history
 }
 
 fn History.note_start(edit self, routine: Routine) {
