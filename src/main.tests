@@ -147,7 +147,7 @@ test "whenever Ctrl-Z is pressed, the game stays just as it was until Enter or P
 ) {
   run_as_written()
   set_time_limit(120s)
-  other_keys: List<Str> = [" ", "\x1b[C", "\x1b[D", "t", "h", "n"]
+  other_keys: List<Str> = [" ", "\x1b[C", "\x1b[D", "t", "h", "n", "r"]
   any_keys = other_keys + ["\r", "p"]
   moves = [Move.run_in, Move.hop, Move.turn, Move.run_out]
   start = playing(moves[..scene % 5], elapsed: Int(scene) / 5)
@@ -189,4 +189,45 @@ test "Ctrl-Z suspends on a terminal that's too small, and Ctrl-C still quits aft
   Stdin.after(2s, "\x03")
   expect main() == 130 and Terminal.mode is :normal
   expect Terminal.set_input_mode.calls.count(call => call.args.mode is :stopped) == 1
+}
+
+// A game with 40 points banked, whose third go has ended in a trip after a hop and a turn.
+fn after_last_trip() -> App {
+  var game = Game.new()
+  for moves in [[Move.run_in, :hop, :turn, :run_out], [Move.run_in, :hop, :hop, :hop]] {
+    helpers.play_in_time(edit game, moves)
+    helpers.play_until(edit game, 1000)
+    game.next_go()
+  }
+
+  helpers.play_in_time(edit game, [:run_in, :hop, :turn])
+  helpers.play_until(edit game, 1000)
+  App { game, best: game.banked, is_paused: false }
+}
+
+test "practice after the third go resumes from P and Ctrl-Z at half speed, and leaves the best" {
+  run_as_written()
+  var app = after_last_trip(), rewound = copy app.game
+  rewound.practice()
+  start = rewound.routine.clock
+  Stdin.after(100ms, "r")
+  Stdin.after(450ms, "p")
+  Stdin.after(2s, "p")
+  suspend_at(2350ms)
+  Stdin.after(5s, "\r")
+  screens = watch(edit app, [50ms, 440ms, 1900ms, 2010ms, 2340ms, 4900ms, 5010ms, 5350ms])
+  expect screens[0].contains("Game over, with 40 points. Press R to practice, or N for a new game.")
+  for round in screens[1..7].chunks(3) {
+    expect round[0].contains("PRACTICE") and is_pause_screen(round[1]) and round[2] == round[0]
+  }
+
+  // It ran for 350 ms three times, which is 5 ticks each.
+  expect app.game.routine.clock == start + 15
+  helpers.play_until(edit app.game, start + Move.turn.ticks)
+  helpers.play_in_time(edit app.game, [:run_out])
+  Stdin.after(1s, "n")
+  ending = watch(edit app, [500ms, 1010ms])
+  expect ending[0].contains("would have banked 40 points") and ending[0].contains("best 40")
+  expect ["go 1/3", "banked 0", "best 40"].all(text => ending[1].contains(text))
+  expect not ending[1].contains("PRACTICE")
 }

@@ -57,6 +57,9 @@ fn caught_while(game: Game) -> Str {
 pub fn draw_headline(edit frame: tui.Frame, row: Int, game: Game) {
   routine = game.routine
   (headline, style) = match routine.outcome {
+    :clean if game.is_practice() => {
+      ("Clean exit! That would have banked {routine.points()} points.", good)
+    }
     :clean => ("Clean exit! {routine.points()} points banked.", good)
     :tripped(contact) => {
       lost = if routine.points() > 0 { " {routine.points()} points lost." } else { "" }
@@ -64,7 +67,9 @@ pub fn draw_headline(edit frame: tui.Frame, row: Int, game: Game) {
       ("The {contact.rope.name} rope caught you {how}.{lost}", Ink.contact.style())
     }
     :playing => {
-      advice: Text = if routine.jumper.is_inside {
+      advice: Text = if routine.jumper.is_inside and game.is_practice() {
+        "Jump every rope, and run out over the blue one."
+      } else if routine.jumper.is_inside {
         "Jump every rope. To bank your points, run out over the blue one."
       } else {
         "Choose a spot, and run in over the orange rope."
@@ -74,7 +79,8 @@ pub fn draw_headline(edit frame: tui.Frame, row: Int, game: Game) {
     }
   }
 
-  frame.put(1, row, headline, style)
+  frame.put(1, row, if game.is_practice() { "PRACTICE  " } else { "" }, bold)
+  frame.append(headline, style)
 }
 
 // Says when to press, or what went wrong, in the left part of a row.
@@ -88,9 +94,17 @@ pub fn draw_coaching(edit frame: tui.Frame, row: Int, game: Game) {
 
 // Says how to carry on once the go has ended, in one row.
 pub fn draw_prompt(edit frame: tui.Frame, row: Int, game: Game) {
-  if game.is_over() {
-    frame.put(1, row, "Game over, with {game.banked} points. Press N for a new game.", bold)
-  } else if game.routine.outcome is not :playing {
-    frame.put(1, row, "Press N for your next go.", plain)
+  if not game.has_go_ended() { return }
+  next = if game.is_over() { "a new game" } else { "your next go" }
+  keys = match game.routine.outcome {
+    :tripped(_) => "Press R to practice, or N for {next}."
+    :clean => "Press N for {next}."
+    :playing => "This is half speed, and banks nothing. Press N for {next}."
+  }
+
+  if game.is_over() and game.routine.outcome is not :playing {
+    frame.put(1, row, "Game over, with {game.banked} points. {keys}", bold)
+  } else {
+    frame.put(1, row, keys, plain)
   }
 }

@@ -66,15 +66,20 @@ fn App.press(edit self, move: Move) {
   }
 }
 
+fn App.practice(edit self) {
+  if @game.routine.outcome is :tripped(_) { @notice = "" }
+  @game.practice()
+}
+
 fn App.carry_on(edit self) {
   // The bank is emptied only for a new game, once the third go has ended.
-  claim @game.banked == old @game.banked
-    or (old @game.go == 3 and old @game.routine.outcome is not :playing)
+  claim @game.banked == old @game.banked or (old @game.go == 3 and (old @game).has_go_ended())
+  claim @best == old @best and not @game.is_practice()
 
   // Neither a new go nor a new game starts with a notice.
-  claim if old @game.routine.outcome is not :playing { @notice.is_empty() }
+  claim if (old @game).has_go_ended() { @notice.is_empty() }
 
-  if @game.routine.outcome is :playing { return }
+  if not @game.has_go_ended() { return }
   @notice = ""
   if @game.is_over() { @game = Game.new() } else { @game.next_go() }
 }
@@ -86,8 +91,12 @@ fn show_ropes(app: App) {
     status.draw_headline(edit frame, 14, app.game)
     status.draw_coaching(edit frame, 15, app.game)
     frame.put(55, 15, "P pause and help  Q quit", Ink.faint.style())
-    status.draw_prompt(edit frame, 16, app.game)
-    if app.game.routine.outcome is :playing { frame.put(1, 16, app.notice, Ink.orange.style()) }
+    if app.game.routine.outcome is :playing and not app.notice.is_empty() {
+      frame.put(1, 16, app.notice, Ink.orange.style())
+    } else {
+      status.draw_prompt(edit frame, 16, app.game)
+    }
+
     lanes.draw(edit frame, 17, app.game.routine, app.game.forecast)
   })
 }
@@ -103,8 +112,16 @@ fn show_timing(app: App) {
 }
 
 fn play(edit app: App) {
-  if ui.every("tick", tick_time) { app.tick() }
+  // Each speed has its own timer, so that its first tick is a whole one.
+  (timer, period) = if app.game.is_practice() {
+    ("practice", 2 * tick_time)
+  } else {
+    ("tick", tick_time)
+  }
+
+  if ui.every(timer, period) { app.tick() }
   if pressed_move(app.game.routine.is_jumping()) is some(move) { app.press(move) }
+  if is_letter_pressed('r') { app.practice() }
   if is_letter_pressed('n') { app.carry_on() }
   if is_letter_pressed('p') { app.is_paused = true }
   if app.game.routine.outcome is :clean { show_timing(app) } else { show_ropes(app) }

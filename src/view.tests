@@ -18,7 +18,7 @@ fn Player.press(edit self, keys: Str) {
 fn Player.wait(edit self, ticks: Int) {
   _ = @screen()
   for _ in 0..ticks {
-    @session.advance(tick_time)
+    @session.advance(if @app.game.is_practice() { 2 * tick_time } else { tick_time })
     _ = @screen()
   }
 }
@@ -243,6 +243,7 @@ test "the game opens on the rules, which fit the screen" {
   var player = Player { app: App.new() }
   expect player.screen().contains("Enter plays") and not player.screen().contains("…")
   expect player.screen().contains("handspring, two spots forward and usually over two passes")
+  expect ["a mark is on the line", "R goes"].all(text => player.screen().contains(text))
   player.press("\r")
   expect player.screen().contains("from the side") and player.app.game.routine.jumper.move is none
 }
@@ -311,7 +312,7 @@ test "any keys can be pressed on a screen of any size" (choices: List<u8>, colum
   var player = Player.new()
   player.play([("\r", :run_in)])
   for choice in choices.first_items(20) {
-    player.press(["\r", " ", "\x1b[C", "\x1b[D", "t", "h", "n", "p"][choice % 8])
+    player.press(["\r", " ", "\x1b[C", "\x1b[D", "t", "h", "n", "p", "r"][choice % 9])
     player.wait(Int(choice) / 8)
     expect player.app.best >= player.app.game.banked
   }
@@ -374,4 +375,66 @@ test "a trip on a move's last tick has a verdict, and one on the next tick is wh
   expect player.app.game.routine.clock == 90 and player.screen().contains("caught you {how}.")
   expect player.screen().contains("Your hop was 3 ticks early.") == (tick == 76)
   expect player.screen().contains("Your ") == (tick == 76)
+}
+
+fn Player.shows(edit self, texts: [Str]) -> Bool {
+  screen = @screen()
+  texts.all(text => screen.contains(text))
+}
+
+// Counts the ticks that pass in `ms` milliseconds.
+fn Player.ticks_in(edit self, ms: Int) -> Int {
+  start = @app.game.routine.clock
+  @wait_ms(ms)
+  @app.game.routine.clock - start
+}
+
+test "R after a trip starts practice, whose first tick is a fifteenth of a second later" {
+  var player = after_early_handspring()
+  expect player.shows(["Press R to practice, or N for your next go."])
+  expect not player.shows(["PRACTICE"])
+  player.press(each("r", "R"))
+  expect player.shows(["PRACTICE", "half speed", "at stake 0", "go 1/3"])
+  expect player.app.game.routine.clock == 83 and not player.shows(["Your handspring"])
+  expect player.ticks_in(66) == 0 and player.ticks_in(1) == 1
+}
+
+test "a clean exit in practice shows its timing and banks nothing, and N goes on at full speed" {
+  var player = after_early_handspring()
+  player.press("r")
+  player.press_at([(106, "h")])
+  expect player.ticks_in(2000) == 30
+  player.press_at([(152, " "), (175, "\r")])
+  player.wait(25)
+  expect player.app.game.routine.clock == 200
+  expect player.shows(["PRACTICE", "would have banked 370 points", "banked 0", "best 0"])
+  expect player.shows(["6 ropes jumped in 5.0s", "Press N for your next go."])
+  before = player.screen()
+  player.press("r")
+  expect player.screen() == before
+  player.press("n")
+  expect player.shows(["go 2/3"]) and not player.shows(["PRACTICE"])
+  expect player.app.game.routine.turners.energy == 987 and player.ticks_in(1000) == 30
+}
+
+test "N at any moment in practice does what it would have done after the trip" {
+  var player = after_early_handspring(), expected = copy player.app
+  expected.carry_on()
+  player.press("r")
+  player.wait(each(0, 20, 40))
+  player.press("n")
+  expect player.app.game == expected.game and player.app.game.go == 2
+}
+
+test "a trip in practice shows its verdict, and R goes back again" {
+  var player = after_early_handspring()
+  player.press("r")
+  first = player.screen()
+  player.press_at([(108, "h"), (109, "t")])
+  player.wait(20)
+  expect player.shows(["PRACTICE", "Your handspring was 1 tick late.", "Press R to practice"])
+
+  // The notice for the T that was refused doesn't come back with it.
+  player.press("r")
+  expect player.screen() == first
 }

@@ -35,6 +35,8 @@ fn main() {
   // A jumper who runs in and then does nothing is sure to trip.
   terminal.add("\r".bytes)
   wait_for(terminal, edit screen, "rope caught you")
+  terminal.add("r".bytes)
+  wait_for(terminal, edit screen, "PRACTICE")
   terminal.add("n".bytes)
   wait_for(terminal, edit screen, "go 2/3")
   terminal.add("q".bytes)
