@@ -40,22 +40,26 @@ pub proof fn tighter_near_turners(swing: Swing, inner: Along, outer: Along) {
 
 pub fn nearest_dot(length: F64) -> Int { length.round().to_int() else panic("a length is finite") }
 
-// Where a rope is at `x`. A rope that would swing below the ground drags along it. This is
-// inline so that a loop along the rope works out the sine and cosine only once.
-pub inline fn Swing.dot(self, rope: Rope, x: Along) -> Dot {
+// One rope at one instant. All of it is at the same angle, so its sine and cosine are kept.
+pub type Curve { swing: Swing, sin: F64, cos: F64 }
+
+pub fn Swing.curve(self, rope: Rope) -> Curve {
   turned = match rope {
     :blue => @angle
     :orange => half_turn - @angle
   }
 
   radians = (F64(turned) / 10.0).to_radians()
-  radius = F64(@radius(x)) / 100.0
-  Dot {
-    x,
-    y: max(hand_height - nearest_dot(radius * radians.cos()), 0),
-    z: nearest_dot(radius * radians.sin()),
-  }
+  Curve { swing: self, sin: radians.sin(), cos: radians.cos() }
 }
+
+// Where the rope is at `x`. A rope that would swing below the ground drags along it.
+pub fn Curve.dot(self, x: Along) -> Dot {
+  radius = F64(@swing.radius(x)) / 100.0
+  Dot { x, y: max(hand_height - nearest_dot(radius * @cos), 0), z: nearest_dot(radius * @sin) }
+}
+
+pub fn Swing.dot(self, rope: Rope, x: Along) -> Dot { @curve(rope).dot(x) }
 
 // A whole rope, from the left-hand turner to the right-hand one.
 pub fn Swing.dots(self, rope: Rope) -> List<Dot> {

@@ -26,7 +26,8 @@ pub type Routine {
   pub readonly body: Body,
   pub readonly turners: Turners,
   pub readonly outcome: Outcome = :playing,
-  pub readonly steps: List<Step> = [],
+  // These are shared, since the forecast copies a go hundreds of times for one key.
+  pub readonly steps: List<Frozen<Step>> = [],
   // The ticks since this go began, and the one at which the last jump over a rope peaked.
   pub readonly clock: Int = 0,
   last_peak: Int? = none,
@@ -62,8 +63,9 @@ pub fn Routine.points(self) -> Int { @steps.sum(step => step.points) }
 
 // Finds a dot of `rope` that's within `bounds` and is wanted. Most of the rope isn't looked at.
 fn find_dot(swing: Swing, rope: Rope, bounds: Bounds, is_wanted: fn(Dot) -> Bool) -> Dot? {
+  curve = swing.curve(rope)
   for x in max(bounds.low.x, -half_span)..min(bounds.high.x, half_span) + 1 {
-    dot = swing.dot(rope, x)
+    dot = curve.dot(x)
     if bounds.has(dot) and is_wanted(dot) { return dot }
   }
 
@@ -168,7 +170,7 @@ fn Routine.note_pass(edit self) {
 }
 
 // Whether the latest trick that scored was the same one as `move`.
-spec fn is_repeat(steps: [Step], move: Move) -> Bool {
+spec fn is_repeat(steps: [Frozen<Step>], move: Move) -> Bool {
   any at, step in steps {
     step.points > 0
       and step.move.title == move.title
@@ -195,7 +197,8 @@ fn Routine.record(edit self, move: Move) {
   lateness = replace(edit @lateness, [])
   previous = @steps.last_where(step => step.points > 0)?.move
   points = if lateness.is_empty() { 0 } else { scoring.points(move, @jumper.spot, previous) }
-  @steps.push(Step { move, started: @clock - move.ticks, lateness, pace: @turners.pace, points })
+  step = Step { move, started: @clock - move.ticks, lateness, pace: @turners.pace, points }
+  @steps.push(Frozen.of(step))
 }
 
 // Whether a rope has passed the bottom between two states of the turners, at most a tick apart.

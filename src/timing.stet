@@ -23,7 +23,7 @@ fn gauge(lateness: [Int]) -> Text {
 }
 
 // A routine runs from the start of the run in to the end of the run out.
-fn summary(steps: [Step]) -> Text {
+fn summary(steps: [Frozen<Step>]) -> Text {
   last = steps.last() else panic("a routine has a way in and out")
   length = last.started + last.move.ticks - steps[0].started
   leaps = steps.flat_map(step => step.lateness)
@@ -62,11 +62,11 @@ fn row_style(step: Step) -> tui.Style {
 }
 
 // Fills its part of the screen, with a list that scrolls.
-pub fn show(steps: [Step]) {
+pub fn show(steps: [Frozen<Step>]) {
   ui.label(" {summary(steps)}")
   ui.label("")
   ui.label(heading, style: Ink.faint.style())
   ui.scroll_list("steps", steps.size, at => {
-    ui.label(row(steps[at], steps[0].started), style: row_style(steps[at]))
+    ui.label(row(steps[at].value, steps[0].started), style: row_style(steps[at].value))
   })
 }

@@ -15,5 +15,7 @@ test "each step has a row" {
     """
 }
 
-expect summary(steps) == "4 ropes jumped in 4.0s: 1 on time, and 3.0 ticks off on average."
-expect summary([steps[2]]) == "0 ropes jumped in 0.5s."
+expect summary(steps.map(step => Frozen.of(step)))
+  == "4 ropes jumped in 4.0s: 1 on time, and 3.0 ticks off on average."
+
+expect summary([Frozen.of(steps[2])]) == "0 ropes jumped in 0.5s."
