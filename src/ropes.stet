@@ -61,7 +61,14 @@ pub fn Curve.dot(self, x: Along) -> Dot {
 
 pub fn Swing.dot(self, rope: Rope, x: Along) -> Dot { @curve(rope).dot(x) }
 
+pub spec fn Swing.fills(self, rope: Rope, dot: Dot) -> Bool {
+  opaque
+  -half_span <= dot.x <= half_span and @dot(rope, dot.x) == dot
+}
+
 // A whole rope, from the left-hand turner to the right-hand one.
 pub fn Swing.dots(self, rope: Rope) -> List<Dot> {
+  claim every dot: Dot { result.has(dot) == @fills(rope, dot) }
+
   List.filled_by(2 * half_span + 1, i => @dot(rope, i - half_span))
 }

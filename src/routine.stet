@@ -44,7 +44,7 @@ pub type Routine {
 
   // A trip is at a dot of both a rope and the body, for as long as they're left on the screen.
   claim if @outcome is :tripped(contact) {
-    @turners.swing().dots(contact.rope).has(contact.dot) and @body.has(contact.dot)
+    @turners.swing().fills(contact.rope, contact.dot) and @body.has(contact.dot)
   }
 
 pub fn Routine.new(turners: Turners) -> Routine {
@@ -75,7 +75,7 @@ fn find_dot(swing: Swing, rope: Rope, bounds: Bounds, is_wanted: fn(Dot) -> Bool
 // Finds a dot that a rope and the body both fill.
 fn find_contact(swing: Swing, body: Body) -> Contact? {
   claim if result is some(contact) {
-    swing.dots(contact.rope).has(contact.dot) and body.has(contact.dot)
+    swing.fills(contact.rope, contact.dot) and body.has(contact.dot)
   }
 
   claim if result is none {
@@ -89,6 +89,19 @@ fn find_contact(swing: Swing, body: Body) -> Contact? {
   Contact { rope: :orange, dot: try find_dot(swing, :orange, body.bounds, dot => body.has(dot)) }
 }
 
+// Whether neither rope has a dot within `bounds`.
+fn is_out_of_reach(swing: Swing, bounds: Bounds) -> Bool {
+  find_dot(swing, :blue, bounds, _ => true) is none
+    and find_dot(swing, :orange, bounds, _ => true) is none
+}
+
+// No stage of a motion meets a rope that's out of reach of its box.
+pub proof fn out_of_reach_is_clear(swing: Swing, motion: Motion, stage: Int) {
+  claim if is_out_of_reach(swing, motion.bounds) {
+    if find_contact(swing, motion.body_at(stage)) returns contact { contact is none }
+  }
+}
+
 // Finds where the body first meets a rope on its way to its next pose, and how it looks there.
 fn find_contact_on_the_way(swing: Swing, motion: Motion) -> (Contact, Body)? {
   claim if result is some((contact, body)) {
@@ -97,7 +110,7 @@ fn find_contact_on_the_way(swing: Swing, motion: Motion) -> (Contact, Body)? {
 
   claim if result is none { is_clear_on_the_way(swing, motion) }
 
-  if Rope.all.all(rope => find_dot(swing, rope, motion.bounds, _ => true) is none) { return none }
+  if is_out_of_reach(swing, motion.bounds) { return none }
   for stage in 1..motion.stages() {
     body = motion.body_at(stage)
     if find_contact(swing, body) is some(contact) { return (contact, body) }
@@ -107,7 +120,8 @@ fn find_contact_on_the_way(swing: Swing, motion: Motion) -> (Contact, Body)? {
 }
 
 spec fn is_clear_on_the_way(swing: Swing, motion: Motion) -> Bool {
-  every stage in 1..motion.stages() { find_contact(swing, motion.body_at(stage)) is none }
+  is_out_of_reach(swing, motion.bounds)
+    or every stage in 1..motion.stages() { find_contact(swing, motion.body_at(stage)) is none }
 }
 
 // Starts a move, or keeps it for when the one that's nearly over has ended. Nothing follows the run
@@ -279,6 +293,8 @@ spec fn is_on_time(before: Routine, after: Routine) -> Bool {
 // Turns the ropes for one tick. If one meets the body, they stop right there, so the screen shows
 // the touch.
 fn Routine.sweep(edit self) -> Contact? {
+  require @outcome is :playing
+
   claim result == find_contact(@turners.swing(), @body)
   claim if result is none {
     every rope: Rope { @turners.swing().dots(rope).all(dot => not @body.has(dot)) }
@@ -327,7 +343,7 @@ pub fn Routine.tick(edit self) {
 
   // A trip is at a dot of both a rope and the body, as they're left for the screen to draw.
   claim if old @outcome is :playing and @outcome is :tripped(contact) {
-    @turners.swing().dots(contact.rope).has(contact.dot) and @body.has(contact.dot)
+    @turners.swing().fills(contact.rope, contact.dot) and @body.has(contact.dot)
   }
 
   // Without a trip, no rope is left touching the body.
