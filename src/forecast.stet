@@ -5,6 +5,7 @@ import ./routine { Routine }
 
 // How many ticks past the present one the forecast reaches.
 pub const ticks_ahead = 47
+pub type Ahead = Int where 0 <= it <= ticks_ahead
 
 // `on_time` is safe too.
 pub type Mark = blank | safe | on_time
@@ -24,6 +25,23 @@ fn ticks_to_finish(routine: Routine, move: Move) -> Size {
 // A key is safe if it starts its move or is kept, that move jumps a rope, and nothing trips the
 // jumper before it ends.
 pub fn mark(routine: Routine, move: Move) -> Mark {
+  // A key with a mark isn't refused. Once the rest of the move under way and all of its own ticks
+  // have passed, there's been no trip. A key like that has its mark, if the move jumped a rope.
+  claim if routine.after_press(move) returns after {
+    left = if routine.jumper.move is some(current) {
+      current.ticks - routine.jumper.elapsed
+    } else {
+      0
+    }
+
+    last = after_waiting(after, left + move.ticks)
+    has_jumped = last.steps.last() is some(jump) and not jump.lateness.is_empty()
+    (result is not :blank)
+      == (routine.outcome is :playing and last.outcome is not :tripped(_) and has_jumped)
+  } else {
+    result is :blank
+  }
+
   if routine.outcome is not :playing { return :blank }
   pressed = routine.after_press(move) catch _ { return :blank }
   ended = after_waiting(pressed, ticks_to_finish(routine, move))
@@ -36,29 +54,57 @@ pub fn mark(routine: Routine, move: Move) -> Mark {
   if late == 0 { :on_time } else { :safe }
 }
 
-// The marks for now and each tick ahead, if no key is pressed until then. Each column has one for
-// every move, and `beyond` is the go at the first tick that has no column yet.
-pub type Forecast { columns: List<List<Mark>>, beyond: Routine }
+// The go at one tick, and each move's mark there.
+type Column { routine: Routine, marks: List<Mark> }
+  claim @marks.size == Move.all.size
+  claim every move: Move { @marks[Int(move)] == mark(@routine, move) }
 
-fn Forecast.add_column(edit self) {
-  @columns.push(Move.all.map(move => mark(@beyond, move)))
-  @beyond.tick()
+fn Column.new(take routine: Routine) -> Frozen<Column> {
+  claim identical(result.routine, old routine)
+
+  marks = Move.all.map(move => mark(routine, move))
+  Frozen.of(Column { routine, marks })
 }
 
+// Whether each column is one tick on from the one before, with no key in between.
+spec fn is_tick_by_tick(columns: [Frozen<Column>]) -> Bool {
+  every at in 1..columns.size {
+    identical(columns[at].routine, columns[at - 1].routine.after_tick())
+  }
+}
+
+// A column for now, and one for each tick ahead.
+pub type Forecast { columns: List<Frozen<Column>> }
+  claim @columns.size == ticks_ahead + 1 and is_tick_by_tick(@columns)
+
+// The go as it's expected to be.
+pub spec fn Forecast.routine(self, ahead: Ahead) -> Routine { @columns[ahead].routine }
+
 pub fn Forecast.new(routine: Routine) -> Forecast {
-  var forecast = Forecast { columns: [], beyond: routine }
-  for _ in 0..=ticks_ahead { forecast.add_column() }
-  forecast
+  claim identical(result.routine(ahead: 0), routine)
+
+  var columns: List<Frozen<Column>> = [Column.new(routine)]
+  for last in 0..ticks_ahead {
+    invariant columns.size == last + 1 and is_tick_by_tick(columns)
+    invariant identical(columns[0].routine, routine)
+
+    columns.push(Column.new(columns[last].routine.after_tick()))
+  }
+
+  Forecast { columns }
 }
 
 // Follows the go through one tick, which needs only one new column.
 pub fn Forecast.tick(edit self) {
+  claim identical(@routine(ahead: 0), (old self).routine(ahead: 0).after_tick())
+
+  next = Column.new(@columns[ticks_ahead].routine.after_tick())
   _ = @columns.remove(0)
-  @add_column()
+  @columns.push(next)
 }
 
-pub fn Forecast.mark(self, move: Move, ahead: Int) -> Mark {
-  require 0 <= ahead <= ticks_ahead
+pub fn Forecast.mark(self, move: Move, ahead: Ahead) -> Mark {
+  claim result == mark(@routine(ahead), move)
 
-  @columns[ahead][Int(move)]
+  @columns[ahead].marks[Int(move)]
 }

@@ -17,6 +17,8 @@ pub type Game {
   real_energy: Energy? = none,
 }
   claim 1 <= @go <= goes_in_a_game
+  // The marks are never out of date.
+  claim identical(@forecast.routine(ahead: 0), @routine)
   // Nothing ever takes away what's banked.
   claim every method { @banked >= old @banked }
   // Practice banks nothing. Until it's left, it's the same go, with the same energy to rest from.

@@ -55,6 +55,8 @@ fn App.tick(edit self) {
 }
 
 fn App.press(edit self, move: Move) {
+  claim @best == old @best
+
   @game.press(move) catch refusal {
     @notice = match refusal {
       :busy | :already_inside => "Too soon: the last move hadn't ended."
@@ -67,6 +69,8 @@ fn App.press(edit self, move: Move) {
 }
 
 fn App.practice(edit self) {
+  claim @best == old @best and @game.banked == old @game.banked and @game.go == old @game.go
+
   if @game.routine.outcome is :tripped(_) { @notice = "" }
   @game.practice()
 }
