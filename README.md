@@ -17,39 +17,53 @@ It needs a terminal of at least 80 by 24, with a font that has braille character
 | T | Turn, to face the other way | 21 | 30 |
 | H | Handspring, two spots forward and usually over two passes | 40 | 80 |
 
-N starts the next go, P pauses and shows the rules, and Q quits. Ctrl-Z pauses too, and gives you your shell until you type `fg`. There are 30 ticks in a second.
+After a trip, R starts practice. N starts the next go, P pauses and shows the rules, and Q quits. Ctrl-Z pauses too, and gives you your shell until you type `fg`. There are 30 ticks in a second.
 
-Below the two views, each move has a lane with a column for each tick. The raised part is when you'd be in the air, and the ropes' passes slide toward you. Press the key when a pass is in the middle of the raised part:
+Below the two views, each key has a lane. The line is now, and each column to its right is a tick later. The marks slide left, and you press while one is on the line:
 
-    Space hop         14     10   │▁▆▆▆▆▆┃▆▆▆▆▆▁▁
+    Space hop         14     10   │       ┃          ▆▆▆▆●▆▆▆▆▆ ┃
+
+A block means that the key is safe then: its move will jump a rope, and nothing will trip you before it ends. A dot means that its first leap will be on time too. The lanes look past the move under way, and any key that's waiting for it to end. The thick bars are the ropes' passes.
 
 - Jump early to hurry the turners, or late to slow them. Jump on time, and they hold their pace. Their pace is in passes a minute, and a handspring fits best at 90.
 - As they tire, they slow down and the ropes leave less room.
 - There's less room near the turners too, so a trick that lands there earns two or four times as much. The same trick twice running earns half.
 - A clean exit shows how early or late each leap was. The up and down arrows scroll a long routine.
 
+## After a trip
+
+If a rope catches you during a move, you're told how far your key was from the nearest safe moment, as in "Your handspring was 4 ticks early.", or that no moment was safe.
+
+R goes back to when your last finished move began, or to the start of the go, and you play on from there at half speed. A trip in practice gets its verdict, and R goes back again. A clean exit shows its timing in full-speed seconds, and what it would have banked. Nothing in practice counts. N leaves it at any time, for your next go, or for a new game after the third.
+
 ## What's proved
 
 These hold for every tick and every key of a game. The game's tick and key press are proved to do just what the routine's do.
 
-- **Trips.** A trip is always at a dot that both a rope and the body fill. That body is the jumper's present pose, or a stage on the way to it from the last one. After a tick with no trip, the body is in its present pose, no rope is touching it, and no stage on the way met one. A key press can't cause a trip by itself. The proofs take the ropes' dots, the poses and the stages as given.
+- **Trips.** A trip is always at a dot that both a rope and the body fill. That body is the jumper's present pose, or a stage on the way to it from the last one. After a tick with no trip, the body is in its present pose, no rope is touching it, and no stage on the way met one. A key press can't cause a trip by itself. The proofs take the ropes' dots, the poses, the stages and the boxes around them as given.
 - **The turners.** Within a go, their pace changes only at a pass. It then moves by 1 to 3 toward the average that their last three jumps called for, rounded down, or toward their top pace if that's lower. They remember a jump just when a rope passes while the jumper is in a leap, between the ropes or running in. An early jump never calls for a slower pace, nor a late one for a faster, unless the jumper's rhythm does. One that's on time calls for no change, unless that rhythm is a whole tick or more off their beat. They tire only at a pass with the jumper in. The ropes turn by just the pace in each tick, and no further in one with a trip.
 - **Good timing.** For as long as every rope of a go has been jumped, and every leap recorded as on time, the pace changes only by falling to the turners' top pace. Measuring the lateness is only tested, and so is measuring the rhythm once a leap has been off.
 - **Ticks.** A move goes on one tick at a time, and ends on exactly its last tick unless a trip stops it. No key cuts it short, and it never ends past the last spot. A move starts only from a key. One that's pressed in a move's last 5 ticks is kept if its move can follow, and refused if not. The last key that was kept starts its move on landing, once, and a refused key changes nothing.
 - **Scoring.** Points are put at stake only as a move ends, and only if a rope passed during its leap. It earns its worth times the multiplier where it lands, or half of that if it repeats the last trick that scored.
-- **Banking.** The tick that finishes a run out without a trip banks all of the routine's points, and nothing else changes the bank. It never goes down during a game, and a new game can start only after the third go. That N does nothing during a go is only tested.
+- **Banking.** Outside practice, the tick that finishes a run out without a trip banks all of the routine's points, and nothing else changes the bank. It never goes down during a game, and a new game can start only after the third go. That N does nothing during a go is only tested.
+- **Marks.** The marks always come from the go as it is now, played on to their tick with no key. A key has a mark at a tick just if the go hasn't ended, the key isn't refused then, there's been no trip once the move under way and its own ticks have passed, and the last move recorded by then jumped a rope. That this last move is the key's own, which marks are dots, and drawing them are only tested.
+- **Practice** starts only after a trip. No tick, key or R in it changes the bank, which go it is, or the energy that the real trip left, and the next go's turners rest from that energy. The best only ever rises to what's banked.
 - **A new go** starts with nothing at stake, no notice, a pace of 80 and no jumps remembered. The turners keep a third of their tiredness.
 - **Clearance.** The circle that the ropes sweep shrinks all the way from the middle to each turner.
 
 ## What's only tested
 
 - **That a rope never goes through the body,** which needs the stages of both to be small enough. On every tick of every move, from every spot and at three energies, a rope is put where the skeleton crosses the ropes' circle, and swung past where it rests on it. Each has to trip.
-- **That the screen draws those same dots:** all of them from the side, and those level with the jumper from the end. Also that the ropes' dots follow their circle.
+- **That the screen draws those same dots:** all of them from the side, and those level with the jumper from the end. The dots that a rope can touch are compared with those that are drawn, for every pose and stage at one spot. Also that the ropes' dots follow their circle.
 - **That the screen's numbers are true.** Each key's move takes the ticks in its lane, 30 ticks take a second however many keys are pressed, and the timing screen's seconds are a clock's.
+- **The lanes.** In random goes, every mark and every gap is compared with what happens when the key is pressed. On the screen, each key works up to the last instant that its mark is on the line.
+- **Verdicts,** against trying the key at every tick, and **where practice goes back to.** Also that it runs at 15 ticks a second, even after a pause, and that N leaves it for the go that would have followed the trip.
 - **The ways in and out.** Every spot is tried at the start of a go, over the range of energy that a rest can leave. The way out from the middle is tried after a well-timed hop, facing either way, over the whole range of energy and pace. Both ranges are sampled.
 - **That the game comes back from Ctrl-Z paused,** and stays just as it was until Enter or P. That's tried on a fake terminal at random moments, and test/suspend.stet does it in the built program, under a shell.
 - The exact pace that a leap calls for, that the turners settle to within 2 of a steady rhythm, how much a pass tires the turners, and their top pace.
 - Where a move lands and which way it then faces, the body's poses, that it's off the ground just during a leap, and that it doesn't shift until a move's first tick.
-- The tables of worth and multipliers, the lanes, the timing screen, pausing, and which key is which move. test/run.stet plays a go in the built program.
+- The tables of worth and multipliers, the timing screen, pausing, and which key is which move. test/run.stet plays a go and starts practice in the built program.
+
+That a key doesn't make the ropes stutter was measured by hand. Working out the marks again takes about 14 ms of a tick's 33.
 
 That every dot falls inside its picture is checked at run time, and tested for every move from every spot and for the ropes at every angle. The proofs cover calls that return, and don't rule out a panic.
