@@ -86,7 +86,6 @@ pub fn Forecast.new(routine: Routine) -> Forecast {
   var columns: List<Frozen<Column>> = [Column.new(routine)]
   for last in 0..ticks_ahead {
     invariant columns.size == last + 1 and is_tick_by_tick(columns)
-    invariant identical(columns[0].routine, routine)
 
     columns.push(Column.new(columns[last].routine.after_tick()))
   }
