@@ -34,12 +34,19 @@ test "a key that's refused, or kept for the next move, doesn't change the verdic
   expect words_after(opening(), [(77, :hop), (88, :turn)]) == "Your hop was 2 ticks early."
 }
 
-test "a handspring toward the turner is early, or late, and standing has no verdict" {
+test "a handspring toward the turner can be early or late" {
   expect words_after(opening(), [(83, :hop), (102, :handspring)])
     == "Your handspring was 4 ticks early."
   expect words_after(opening(), [(83, :hop), (108, :handspring)])
     == "Your handspring was 1 tick late."
-  expect words_after(opening(), [(83, :hop)]) is none
+}
+
+test "a trip while standing has no verdict" {
+  var game = opening()
+  press_at(edit game, [(83, :hop)])
+  play_until(edit game, 200)
+  expect game.routine.outcome is :tripped(_) and game.routine.clock == 112
+  expect game.history.verdict is none
 }
 
 test "with worn-out turners, no moment is safe for a handspring toward them" {
