@@ -1,8 +1,7 @@
 # Notes
 
 ## Open questions
-- Is a trip on a move's very last tick a trip during that move? The move doesn't score then, so I took it to be one: the key isn't safe, there's a verdict, and the move isn't finished. The screen used to say "caught you standing" for it, and now says "after you landed".
-- Should N leave practice while it's paused? It doesn't, since N does nothing on the pause screen after a real trip either, and leaving would start the ropes without Enter or P (rule 7).
+- Does rule 9 cover a key that's pressed during the count? A mark can be on the line then, but the move keys do nothing, so I can press one and still be caught standing afterward. I took it not to: that key has no move, and the mark stays on the line for a whole tick after the count.
 
 ## Rules that must always hold
 1. I only trip when a rope that I can see is touching my body, and a rope never goes through me.
@@ -15,6 +14,7 @@
 8. While every leap of a go is on time and I jump every rope, the pace changes only when the turners are too tired to keep it up.
 9. A key pressed with its mark on the line never trips me before its move ends, unless I replace it with another. Every safe moment has its mark.
 10. Nothing that I do in practice changes my bank, my best, which go I'm on, or the energy that the turners bring to the next one.
+11. The count after a pause takes no ticks. The ropes, the turners and my points are the same at its end as when I paused, and it adds nothing to a routine's timing.
 
 ## Other rules
 - A rope trips only where it shares a dot with the body in all three dimensions. In one view alone, it may be passing in front or behind. In each tick the body moves first and then the ropes, both a dot at a time. At a trip they stop at the touch, which is drawn in red.
@@ -27,12 +27,15 @@
 - A key is safe at a tick if, with no other key from now on, pressing it then starts its move or is kept, that move jumps a rope, and nothing trips me before it ends. What follows doesn't matter. A side hop outside the ropes jumps none, so it has no marks.
 - The lanes show now and the next 47 ticks, and look past the move under way and any kept key. The Enter lane is named for what Enter would do now. The passes in them suppose that the pace holds, and never hide a mark. A go that has ended has no marks.
 - A verdict counts from when I pressed the key, even if it was kept, to the nearest tick at which it was safe, had it been my only key since the move before began, or since the go did. A tie counts as early. A trip while standing has no verdict.
+- A trip on a move's last tick is a trip during that move. The move doesn't score or finish, its key wasn't safe, and there's a verdict.
 - Practice goes back to when my last finished move began, with that move under way and no key kept, or to the go's start if none had finished. A side hop outside the ropes counts as a move, here and for a verdict.
-- R works only after a trip, in a real go or in practice. N leaves practice whenever it isn't paused, and does what it would have done right after the real trip.
+- R works only after a trip, in a real go or in practice. N leaves practice at once, even during the count, and does what it would have done right after the real trip. N does nothing on the pause screen, or while a real go is being played or counted in.
 - The colors for the run in and the run out are advice. Any way through that touches no rope counts.
 - Every go starts at a pace of 80, and the pace stays between 60 and 110. The turners aim for the average that the last three jumps called for, rounded down. A jump calls for the time since the one before, plus a third of its lateness. If the leap is on time, and that time is less than one tick off the turners' beat, which is the time between two passes at their present pace, it's taken to be just their beat. So is that of a go's first jump, however it's timed.
 - Each pass with the jumper in costs the turners energy, and more at a fast pace. Waiting outside costs none. With none left, their top pace is 70.
 - Between goes, the turners get back two thirds of the energy that they're missing.
 - Nothing is saved, so the best score lasts until the program quits.
 - Enter or P resumes a paused game from the tick where it stopped, and starts no move. Keys that were typed behind a Ctrl-Z, before the shell came back, are dropped.
+- Resuming has a count from the start of the run in until a trip or a clean exit, whatever paused the game. A run in that's only kept hasn't started. The count is "Ready in 3", 2 and 1, for half a second each, in practice too, and the next tick comes a whole tick after it.
+- During the count, only the line of advice is different, so PRACTICE stays, and so does a notice from before the pause. The move keys do nothing and show no notice, and a key that was kept is still kept. Whatever pauses the game pauses the count, which then starts again from 3.
 - A terminal smaller than 80 by 24 pauses the game. On a larger one, it's centered and not scaled.
