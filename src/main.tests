@@ -7,6 +7,7 @@ import extra/tui
 import ./game { Game }
 import ./helpers
 import ./moves { Move }
+import ./view { Phase }
 
 with Env = FakeEnv.new(),
   Log = FakeLog.new(),
@@ -84,7 +85,7 @@ fn playing(moves: [Move], elapsed: Int) -> App {
   }
 
   for _ in 0..elapsed { game.tick() }
-  App { game, best: game.banked, is_paused: false }
+  App { game, best: game.banked, phase: :playing }
 }
 
 test "Ctrl-Z comes back paused, every time, and Enter carries on with the hop and the kept key" {
@@ -169,7 +170,8 @@ test "whenever Ctrl-Z is pressed, the game stays just as it was until Enter or P
   later = type_from(moment + 1s, other_keys, after) + 3s
   if resumes { Stdin.after(later + 1ms, ["\r", "p", "P"][scene % 3]) }
   screens = watch(edit app, [later, later + 10ms])
-  expect is_pause_screen(screens[0]) and app == App { ..stood, is_paused: not resumes }
+  phase: Phase = if resumes { :playing } else { :paused }
+  expect is_pause_screen(screens[0]) and app == App { ..stood, phase }
 }
 
 test "a key that's typed right behind Ctrl-Z doesn't resume the game" {
@@ -179,7 +181,7 @@ test "a key that's typed right behind Ctrl-Z doesn't resume the game" {
   Stdin.after(10ms, "\x1a{each("\r", "p", "\x1a\r")}")
   Signals.after(500ms, :cont)
   screens = watch(edit app, [3s])
-  expect is_pause_screen(screens[0]) and app == App { ..stood, is_paused: true }
+  expect is_pause_screen(screens[0]) and app == App { ..stood, phase: :paused }
 }
 
 test "Ctrl-Z suspends on a terminal that's too small, and Ctrl-C still quits afterward" {
@@ -202,7 +204,7 @@ fn after_last_trip() -> App {
 
   helpers.play_in_time(edit game, [:run_in, :hop, :turn])
   helpers.play_until(edit game, 1000)
-  App { game, best: game.banked, is_paused: false }
+  App { game, best: game.banked, phase: :playing }
 }
 
 test "practice after the third go resumes from P and Ctrl-Z at half speed, and leaves the best" {

@@ -18,10 +18,12 @@ const screen_rows = 24
 // How long the reason for refusing a key stays on the screen.
 const notice_ticks = 45
 
+pub type Phase = paused | playing
+
 pub data App {
   game: Game,
   best: Int = 0,
-  is_paused: Bool = true,
+  phase: Phase = :paused,
   notice: Text = "",
   notice_ticks_left: Size = 0,
 }
@@ -127,12 +129,12 @@ fn play(edit app: App) {
   if pressed_move(app.game.routine.is_jumping()) is some(move) { app.press(move) }
   if is_letter_pressed('r') { app.practice() }
   if is_letter_pressed('n') { app.carry_on() }
-  if is_letter_pressed('p') { app.is_paused = true }
+  if is_letter_pressed('p') { app.phase = :paused }
   if app.game.routine.outcome is :clean { show_timing(app) } else { show_ropes(app) }
 }
 
 fn wait_to_play(edit app: App) {
-  if ui.is_pressed(:enter) or is_letter_pressed('p') { app.is_paused = false }
+  if ui.is_pressed(:enter) or is_letter_pressed('p') { app.phase = :playing }
   help.show()
 }
 
@@ -143,19 +145,22 @@ pub fn show(edit app: App) {
 
   // Left to term_ui, Ctrl-Z would suspend the program without pausing the game.
   if ui.is_pressed(:char('z'), mods: :ctrl) {
-    app.is_paused = true
+    app.phase = :paused
     ui.hand_over()
   }
 
   ui.with_size((columns, rows) => {
     if columns < screen_columns or rows < screen_rows {
       // Nobody should trip on a rope that's off the screen.
-      app.is_paused = true
+      app.phase = :paused
       ui.text("Make the terminal at least {screen_columns} by {screen_rows}, or press Q to quit.")
     } else {
       margins = ((columns - screen_columns) / 2, (rows - screen_rows) / 2)
       ui.column(height: :fill, padding: margins, () => {
-        if app.is_paused { wait_to_play(edit app) } else { play(edit app) }
+        match app.phase {
+          :paused => wait_to_play(edit app)
+          :playing => play(edit app)
+        }
       })
     }
   })

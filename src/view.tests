@@ -4,7 +4,7 @@ import ./helpers
 
 type Player { app: App, session: ui.Session = ui.Session.new((80, 24)) }
 
-fn Player.new() -> Player { Player { app: App { game: Game.new(), is_paused: false } } }
+fn Player.new() -> Player { Player { app: App { game: Game.new(), phase: :playing } } }
 
 fn Player.screen(edit self) -> Text {
   @session.render((edit provider) => with ui.View = edit provider { show(edit @app) }).text()
