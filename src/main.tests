@@ -95,12 +95,14 @@ test "Ctrl-Z comes back paused, every time, and Enter carries on with the hop an
   var expected = copy app
   suspend_at(20ms)
   Stdin.after(4s, "\r")
-  suspend_at(4020ms)
-  Stdin.after(8s, "\r")
-  screens = watch(edit app, [10ms, 300ms, 3900ms, 4010ms, 4300ms, 7900ms, 8010ms, 8150ms])
+  suspend_at(5520ms)
+  Stdin.after(9s, "\r")
+  times = [10ms, 300ms, 3900ms, 4010ms, 5510ms, 5800ms, 8900ms, 9010ms, 10_510ms, 10_650ms]
+  screens = watch(edit app, times)
   expect screens[0].contains("at stake 30")
-  for round in screens[1..7].chunks(3) {
-    expect round[0].is_blank() and is_pause_screen(round[1]) and round[2] == screens[0]
+  for round in screens[1..9].chunks(4) {
+    expect round[0].is_blank() and is_pause_screen(round[1])
+    expect round[2].contains("Ready in 3") and round[3] == screens[0]
   }
 
   // The last 150 ms were four ticks, which land the hop and start the turn.
@@ -170,7 +172,9 @@ test "whenever Ctrl-Z is pressed, the game stays just as it was until Enter or P
   later = type_from(moment + 1s, other_keys, after) + 3s
   if resumes { Stdin.after(later + 1ms, ["\r", "p", "P"][scene % 3]) }
   screens = watch(edit app, [later, later + 10ms])
-  phase: Phase = if resumes { :playing } else { :paused }
+  routine = stood.game.routine
+  is_counted_in = routine.is_jumping() and routine.outcome is :playing
+  phase: Phase = if not resumes { :paused } else if is_counted_in { :counting(3) } else { :playing }
   expect is_pause_screen(screens[0]) and app == App { ..stood, phase }
 }
 
@@ -215,15 +219,15 @@ test "practice after the third go resumes from P and Ctrl-Z at half speed, and l
   Stdin.after(100ms, "r")
   Stdin.after(450ms, "p")
   Stdin.after(2s, "p")
-  suspend_at(2350ms)
+  suspend_at(3850ms)
   Stdin.after(5s, "\r")
-  screens = watch(edit app, [50ms, 440ms, 1900ms, 2010ms, 2340ms, 4900ms, 5010ms, 5350ms])
+  screens = watch(edit app, [50ms, 440ms, 1900ms, 3510ms, 3840ms, 4900ms, 6510ms, 6850ms])
   expect screens[0].contains("Game over, with 40 points. Press R to practice, or N for a new game.")
   for round in screens[1..7].chunks(3) {
     expect round[0].contains("PRACTICE") and is_pause_screen(round[1]) and round[2] == round[0]
   }
 
-  // It ran for 350 ms three times, which is 5 ticks each.
+  // Apart from the two counts, it ran for 350 ms three times, which is 5 ticks each.
   expect app.game.routine.clock == start + 15
   helpers.play_until(edit app.game, start + Move.turn.ticks)
   helpers.play_in_time(edit app.game, [:run_out])

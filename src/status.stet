@@ -5,6 +5,10 @@ import ./moves { air_ticks }
 import ./picture { Ink }
 import ./turners { Turners, full_energy }
 
+// The number that's showing while the jumper is counted back in after a pause.
+pub const first_count = 3
+pub type Count = Int where 1 <= it <= first_count
+
 const plain = tui.Style {}
 const bold = tui.Style { bold: true }
 const good = tui.Style { color: :green, bold: true }
@@ -53,8 +57,8 @@ fn caught_while(game: Game) -> Str {
   }
 }
 
-// Says what to do, or how the go ended, in one row.
-pub fn draw_headline(edit frame: tui.Frame, row: Int, game: Game) {
+// Says what to do, or how the go ended, in one row. A count takes the place of the advice.
+pub fn draw_headline(edit frame: tui.Frame, row: Int, game: Game, count: Count? = none) {
   routine = game.routine
   (headline, style) = match routine.outcome {
     :clean if game.is_practice() => {
@@ -66,6 +70,7 @@ pub fn draw_headline(edit frame: tui.Frame, row: Int, game: Game) {
       how = caught_while(game)
       ("The {contact.rope.name} rope caught you {how}.{lost}", Ink.contact.style())
     }
+    :playing if count is some(number) => ("Ready in {number}", bold)
     :playing => {
       advice: Text = if routine.jumper.is_inside and game.is_practice() {
         "Jump every rope, and run out over the blue one."

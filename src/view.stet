@@ -6,11 +6,14 @@ import ./lanes
 import ./moves { Move }
 import ./picture { Ink }
 import ./scene
-import ./status
+import ./status { Count, first_count }
 import ./timing
 import ./turners
 
 const tick_time = 1s / turners.ticks_per_second
+
+// How long each number of the count after a pause stays on the screen.
+const count_time = 500ms
 
 const screen_columns = 80
 const screen_rows = 24
@@ -18,7 +21,7 @@ const screen_rows = 24
 // How long the reason for refusing a key stays on the screen.
 const notice_ticks = 45
 
-pub type Phase = paused | playing
+pub type Phase = paused | counting(Count) | playing
 
 pub data App {
   game: Game,
@@ -90,11 +93,23 @@ fn App.carry_on(edit self) {
   if @game.is_over() { @game = Game.new() } else { @game.next_go() }
 }
 
+// There's a count from the start of the run in until the go ends.
+fn App.resume(edit self) {
+  is_in_play = @game.routine.outcome is :playing and @game.routine.is_jumping()
+  @phase = if is_in_play { :counting(first_count) } else { :playing }
+}
+
+fn App.count_down(edit self) {
+  :counting(count) = @phase else return
+  @phase = if count > 1 { :counting(count - 1) } else { :playing }
+}
+
 fn show_ropes(app: App) {
+  count: Count? = if app.phase is :counting(number) { number } else { none }
   ui.canvas((edit frame) => {
     status.draw_scores(edit frame, 0, app.game, app.best)
     scene.draw(edit frame, 1, app.game.routine)
-    status.draw_headline(edit frame, 14, app.game)
+    status.draw_headline(edit frame, 14, app.game, count)
     status.draw_coaching(edit frame, 15, app.game)
     frame.put(55, 15, "P pause and help  Q quit", Ink.faint.style())
     if app.game.routine.outcome is :playing and not app.notice.is_empty() {
@@ -133,8 +148,14 @@ fn play(edit app: App) {
   if app.game.routine.outcome is :clean { show_timing(app) } else { show_ropes(app) }
 }
 
+// The game stands still. Its ticks have no timer here, so the first after the count is a whole one.
+fn count_in(edit app: App) {
+  if ui.every("count", count_time) { app.count_down() }
+  show_ropes(app)
+}
+
 fn wait_to_play(edit app: App) {
-  if ui.is_pressed(:enter) or is_letter_pressed('p') { app.phase = :playing }
+  if ui.is_pressed(:enter) or is_letter_pressed('p') { app.resume() }
   help.show()
 }
 
@@ -159,6 +180,7 @@ pub fn show(edit app: App) {
       ui.column(height: :fill, padding: margins, () => {
         match app.phase {
           :paused => wait_to_play(edit app)
+          :counting(_) => count_in(edit app)
           :playing => play(edit app)
         }
       })

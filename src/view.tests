@@ -32,6 +32,24 @@ fn Player.wait_ms(edit self, ms: Int) {
   }
 }
 
+// Expects the whole count from now, over `stood`, which is the screen from before the pause, and
+// then just that screen. `keys` are pressed at the first and the last instant of each number.
+fn Player.expect_count(edit self, stood: Str, keys: Str = "") {
+  game = copy @app.game
+  label = if game.is_practice() { " PRACTICE  " } else { " " }
+  for number in [3, 2, 1] {
+    var expected = stood.lines().map(line => Text(line))
+    expected[14] = "{label}Ready in {number}"
+    for time in [499ms, 1ms] {
+      @press(keys)
+      expect @screen().lines().join("\n") == expected.join("\n") and @app.game == game
+      @session.advance(time)
+    }
+  }
+
+  expect @screen() == stood and @app.game == game
+}
+
 // Presses each key at the right moment for its move, and waits for the move to end.
 fn Player.play(edit self, steps: [(Str, Move)]) {
   for (key, move) in steps {
@@ -246,6 +264,7 @@ test "the game opens on the rules, which fit the screen" {
   expect ["a mark is on the line", "R goes"].all(text => player.screen().contains(text))
   player.press("\r")
   expect player.screen().contains("from the side") and player.app.game.routine.jumper.move is none
+  expect not player.screen().contains("Ready in")
 }
 
 test "a pause or a small terminal stops the ropes until the player carries on" {
@@ -259,7 +278,7 @@ test "a pause or a small terminal stops the ropes until the player carries on" {
   player.session.resize((80, 24))
   player.wait(60)
   player.press("p")
-  expect player.screen() == before
+  player.expect_count(before)
 }
 
 test "a larger terminal shows the same screen, in its middle" {
@@ -437,4 +456,133 @@ test "a trip in practice shows its verdict, and R goes back again" {
   // The notice for the T that was refused doesn't come back with it.
   player.press("r")
   expect player.screen() == first
+}
+
+// Lets the go run on to `tick`, pauses it for a while, and resumes. Returns the screen as it stood.
+fn Player.pause_at(edit self, tick: Int) -> Text {
+  @wait(tick - @app.game.routine.clock)
+  stood = @screen()
+  @press("p")
+  @session.advance(1234ms)
+  @press("\r")
+  stood
+}
+
+// The hop has just started, and ends at tick 97.
+fn after_opening() -> Player {
+  var player = Player.new()
+  player.press_at([(0, "\x1b[C"), (50, "\r"), (83, " ")])
+  player
+}
+
+test "a jumper who resumes is counted in, and play then goes on from the same tick" {
+  var player = after_opening()
+  stood = player.pause_at(97)
+  expect player.shows(["Ready in 3", "at stake 10 "]) and not player.shows(["Jump every rope"])
+  expect player.app.game.routine.clock == 97 and player.app.game.routine.turners.energy == 974
+  hop_lane = player.screen().lines()[19].char_list()
+  for tick in 97..=120 {
+    expect (hop_lane[31 + tick - 97] is '▆' | '●') == (102 <= tick <= 110)
+  }
+
+  player.expect_count(stood)
+  expect player.shows(["Jump every rope"])
+  expect player.ticks_in(499) == 14 and not player.shows(["caught you"])
+  expect player.ticks_in(1) == 1 and player.shows(["The orange rope caught you standing."])
+}
+
+test "the move keys do nothing during the count, which adds nothing to the routine's timing" {
+  var player = after_opening(), unpaused = after_opening()
+  stood = player.pause_at(97)
+  player.expect_count(stood, keys: each("\r h", "\x1b[D\x1b[Ctr"))
+  player.wait(1)
+  expect player.app.game.routine.jumper.move is none and player.app.notice.is_empty()
+
+  rest: List<(Int, Str)> = [(106, "h"), (152, " "), (175, "\r")]
+  player.press_at(rest)
+  player.wait(25)
+  expect player.app.game.routine.clock == 200 and player.shows(["Clean exit! 370 points banked."])
+  unpaused.press_at(rest)
+  unpaused.wait(25)
+  expect player.screen() == unpaused.screen()
+}
+
+test "a doubled Enter doesn't run the jumper out" {
+  var player = after_opening()
+  player.wait(14)
+  stood = player.screen()
+  player.press("p\r\r")
+  player.expect_count(stood)
+}
+
+test "a key that was kept before the pause starts its move after the count" {
+  var player = Player.new()
+  player.press_at([(0, "\x1b[C"), (50, "\r"), (72, "t")])
+  stood = player.pause_at(73)
+  player.expect_count(stood, keys: each("", " "))
+  player.wait(1)
+  expect player.app.game.routine.jumper.move == :run_in
+  player.wait(1)
+  expect player.app.game.routine.clock == 75 and player.app.game.routine.jumper.move == :turn
+  player.wait(20)
+  expect player.shows(["at stake 0 "])
+  player.wait(1)
+  expect player.app.game.routine.clock == 96 and player.shows(["at stake 30 "])
+}
+
+test "a mark that's on the line during the count is good for a whole tick after it" {
+  var player = after_opening()
+  stood = player.pause_at(110)
+  player.expect_count(stood, keys: " ")
+  expect player.is_marked(1) and player.ticks_in(33) == 0
+  player.press(" ")
+  player.wait(Move.hop.ticks)
+  expect player.app.game.routine.outcome is :playing and player.shows(["at stake 15 "])
+}
+
+test "a notice from before the pause stays through the count" {
+  var player = after_opening()
+  player.press("t")
+  stood = player.pause_at(85)
+  expect stood.contains("Too soon")
+  player.expect_count(stood)
+}
+
+test "there's a count from the first moment of the run in to the last of the run out" {
+  var player = Player.new()
+  for (tick, key) in [(0, "\x1b[C"), (50, "\r"), (83, " "), (106, "h"), (152, " "), (175, "\r")] {
+    player.press_at([(tick, key)])
+    if tick >= 50 { player.expect_count(player.pause_at(tick)) }
+  }
+
+  player.expect_count(player.pause_at(199))
+  player.wait(1)
+  expect player.shows(["Clean exit! 370 points banked.", "6 ropes jumped in 5.0s"])
+}
+
+test "there's no count before the run in has begun, even if its key is kept" {
+  (keys, tick) = each(("", 20), ("\r", 12))
+  var player = Player.new()
+  player.press_at([(0, "\x1b[C"), (12, keys)])
+  stood = player.pause_at(tick)
+  expect player.screen() == stood and player.ticks_in(33) == 0 and player.ticks_in(1) == 1
+}
+
+test "there's no count after a trip or a clean exit" {
+  (tick, ending) = each((102, "caught you"), (106, "Clean exit!"))
+  var player = after_opening()
+  player.press_at([(tick, "h"), (152, " "), (175, "\r")])
+  stood = player.pause_at(200)
+  expect stood.contains(ending) and player.screen() == stood
+  player.press("n")
+  expect player.shows(["go 2/3"])
+}
+
+test "the count is just as long in practice, which then goes on at half speed" {
+  var player = after_early_handspring()
+  player.press("r")
+  stood = player.pause_at(90)
+  expect player.shows(["PRACTICE  Ready in 3"])
+  player.expect_count(stood, keys: "r")
+  expect player.ticks_in(66) == 0 and player.ticks_in(1) == 1 and player.ticks_in(1000) == 15
 }

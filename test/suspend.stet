@@ -79,8 +79,24 @@ fn ticks_to_next_hop(screen: Str) -> Int {
 // The next hop is safe from about 18 ticks after the start of one that's on time.
 fn is_hop_in_the_air(screen: Str) -> Bool { 7 < ticks_to_next_hop(screen) < 16 }
 
-// Presses Ctrl-Z, types fg, waits, and presses Enter. Returns the ropes' last frame before all of
-// that, and their first one after it.
+fn without_advice(screen: Str) -> Text {
+  rows = screen.lines()
+  rows[..14].join("\n") + rows[15..].join("\n")
+}
+
+// Watches the count, during which nothing else may change, and stops at the frame that follows it.
+fn Shell.watch_count(edit self) {
+  stood = without_advice(@screen())
+  for number in [3, 2, 1] {
+    if not @screen().contains("Ready in {number}") { panic("no {number} in {@screen()}") }
+    while @screen().contains("Ready in {number}") {
+      if without_advice(@next_screen()) != stood { panic("{stood}\nbecame\n{@screen()}") }
+    }
+  }
+}
+
+// Presses Ctrl-Z, types fg, waits, presses Enter and is counted in. Returns the ropes' last frame
+// before all of that, and their first one after it.
 fn Shell.suspend_and_resume(edit self) -> (Text, Text) {
   var before = @screen()
   @type_keys("\x1a")
@@ -96,6 +112,7 @@ fn Shell.suspend_and_resume(edit self) -> (Text, Text) {
 
   @type_keys("\r")
   @wait_for("from the side")
+  @watch_count()
   (before, @screen())
 }
 
