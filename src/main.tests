@@ -111,6 +111,29 @@ test "Ctrl-Z comes back paused, every time, and Enter carries on with the hop an
   expect Terminal.set_input_mode.calls.count(call => call.args.mode is :stopped) == 2
 }
 
+test "Ctrl-Z or a small terminal at the end of the count pauses it, and Enter gives all of it" {
+  run_as_written()
+  var app = playing([:run_in, :turn, :hop], elapsed: 10)
+  stood = copy app
+  Stdin.after(10ms, "p")
+  Stdin.after(1s, "\r")
+  if each(true, false) {
+    suspend_at(2200ms)
+  } else {
+    for (time, columns) in [(2200ms, 79), (2700ms, 80)] {
+      Terminal.after(time, columns, 24)
+      Signals.after(time, :winch)
+    }
+  }
+
+  Stdin.after(5s, "\r")
+  times = [5ms, 2190ms, 4990ms, 5005ms, 5495ms, 5505ms, 5995ms, 6005ms, 6495ms, 6505ms]
+  screens = watch(edit app, times)
+  expect screens[1].contains("Ready in 1") and is_pause_screen(screens[2])
+  for at, number in [3, 3, 2, 2, 1, 1] { expect screens[3 + at].contains("Ready in {number}") }
+  expect screens[9] == screens[0] and app == stood
+}
+
 test "the opening screen is still waiting after Ctrl-Z" {
   run_as_written()
   var app = App.new()

@@ -85,11 +85,11 @@ fn App.carry_on(edit self) {
   claim @game.banked == old @game.banked or (old @game.go == 3 and (old @game).has_go_ended())
   claim @best == old @best and not @game.is_practice()
 
-  // Neither a new go nor a new game starts with a notice.
-  claim if (old @game).has_go_ended() { @notice.is_empty() }
+  // Neither a new go nor a new game starts with a notice or a count.
+  claim if (old @game).has_go_ended() { @notice.is_empty() and @phase is :playing }
 
   if not @game.has_go_ended() { return }
-  @notice = ""
+  (@notice, @phase) = ("", :playing)
   if @game.is_over() { @game = Game.new() } else { @game.next_go() }
 }
 
@@ -151,6 +151,8 @@ fn play(edit app: App) {
 // The game stands still. Its ticks have no timer here, so the first after the count is a whole one.
 fn count_in(edit app: App) {
   if ui.every("count", count_time) { app.count_down() }
+  if is_letter_pressed('n') { app.carry_on() }
+  if is_letter_pressed('p') { app.phase = :paused }
   show_ropes(app)
 }
 

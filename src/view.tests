@@ -586,3 +586,77 @@ test "the count is just as long in practice, which then goes on at half speed" {
   player.expect_count(stood, keys: "r")
   expect player.ticks_in(66) == 0 and player.ticks_in(1) == 1 and player.ticks_in(1000) == 15
 }
+
+test "P or a small terminal pauses the count, and resuming starts it again from 3" {
+  (ms, number) = each((0, 3), (499, 3), (700, 2), (1200, 1), (1499, 1))
+  var player = after_opening()
+  stood = player.pause_at(97)
+  player.wait_ms(ms)
+  expect player.shows(["Ready in {number}"])
+  shrinks = each(false, true)
+  if shrinks { player.session.resize((79, 24)) } else { player.press("p") }
+  player.wait(60)
+  player.session.resize((80, 24))
+  player.wait(60)
+  expect player.shows(["Enter plays"]) and not player.shows(["Ready in"])
+  player.press(if shrinks { "\r" } else { "p" })
+  expect player.app.game.routine.clock == 97
+  player.expect_count(stood)
+}
+
+test "the count starts again even if the keys to pause and resume arrive together" {
+  var player = after_opening()
+  stood = player.pause_at(97)
+  player.wait_ms(each(300, 1200))
+  player.press(each("pp", "P\r"))
+  player.expect_count(stood)
+}
+
+test "N does nothing during the count of a real go, and Q quits" {
+  var player = after_opening()
+  player.expect_count(player.pause_at(97), keys: "n")
+  _ = player.pause_at(97)
+  player.press("q")
+  expect player.session.has_quit()
+}
+
+test "N during the count in practice starts the next go at once, at full speed" {
+  var player = after_early_handspring()
+  player.press("r")
+  _ = player.pause_at(90)
+  player.wait_ms(each(0, 700, 1499))
+  expect player.shows(["PRACTICE  Ready in"])
+  player.press("n")
+  expect player.shows(["go 2/3", "Choose a spot"]) and not player.shows(["PRACTICE"])
+  expect player.app.game.routine.turners.energy == 987
+  expect player.ticks_in(33) == 0 and player.ticks_in(1) == 1 and player.ticks_in(1000) == 30
+}
+
+test "N does nothing on the pause screen, even in practice" {
+  var player = after_early_handspring()
+  player.press(each("p", "rp"))
+  stood = copy player.app
+  player.press("n")
+  expect player.app == stood and player.shows(["Enter plays"])
+}
+
+test "however a routine is paused and resumed, it ends as it would have with no pause" (
+  pauses: List<(u8, u8)>,
+) {
+  set_time_limit(120s)
+  var player = after_opening(), unpaused = after_opening()
+  for (tick, key) in [(106, "h"), (152, " "), (175, "\r"), (200, "")] {
+    for (moment, choice) in pauses.first_items(3) {
+      // Each pause is broken into by another, somewhere in its count.
+      stood = player.pause_at(min(player.app.game.routine.clock + Int(moment) / 8, tick - 1))
+      player.wait(Int(choice) / 6)
+      player.press("pp")
+      player.expect_count(stood, keys: lane_keys[choice % 6])
+    }
+
+    player.press_at([(tick, key)])
+    unpaused.press_at([(tick, key)])
+  }
+
+  expect player.app == unpaused.app and player.shows(["Clean exit! 370 points banked."])
+}
