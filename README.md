@@ -19,6 +19,8 @@ It needs a terminal of at least 80 by 24, with a font that has braille character
 
 After a trip, R starts practice. N starts the next go, P pauses and shows the rules, and Q quits. Ctrl-Z pauses too, and gives you your shell until you type `fg`. There are 30 ticks in a second.
 
+If you pause once you've begun to run in, and before the go ends, you're counted back in. The game stands still where it stopped, with "Ready in 3", 2 and 1 for half a second each, and the move keys do nothing until that's over.
+
 Below the two views, each key has a lane. The line is now, and each column to its right is a tick later. The marks slide left, and you press while one is on the line:
 
     Space hop         14     10   │       ┃          ▆▆▆▆●▆▆▆▆▆ ┃
@@ -34,7 +36,7 @@ A block means that the key is safe then: its move will jump a rope, and nothing 
 
 If a rope catches you during a move, you're told how far your key was from the nearest safe moment, as in "Your handspring was 4 ticks early.", or that no moment was safe.
 
-R goes back to when your last finished move began, or to the start of the go, and you play on from there at half speed. A trip in practice gets its verdict, and R goes back again. A clean exit shows its timing in full-speed seconds, and what it would have banked. Nothing in practice counts. N leaves it at any time, for your next go, or for a new game after the third.
+R goes back to when your last finished move began, or to the start of the go, and you play on from there at half speed. A trip in practice gets its verdict, and R goes back again. A clean exit shows its timing in full-speed seconds, and what it would have banked. Nothing in practice counts. N leaves it whenever it isn't paused, for your next go, or for a new game after the third.
 
 ## What's proved
 

@@ -31,6 +31,9 @@ pub fn show() {
       for line in rules.lines() { ui.label(line) }
     })
 
-    ui.label("Enter plays, P pauses and Q quits.", style: tui.Style { bold: true })
+    ui.row(gap: 1, () => {
+      ui.label("Enter plays, P pauses and Q quits.", style: tui.Style { bold: true })
+      ui.label("A jumper who pauses is counted back in.")
+    })
   })
 }

@@ -262,6 +262,7 @@ test "the game opens on the rules, which fit the screen" {
   expect player.screen().contains("Enter plays") and not player.screen().contains("…")
   expect player.screen().contains("handspring, two spots forward and usually over two passes")
   expect ["a mark is on the line", "R goes"].all(text => player.screen().contains(text))
+  expect player.screen().contains("Q quits. A jumper who pauses is counted back in.")
   player.press("\r")
   expect player.screen().contains("from the side") and player.app.game.routine.jumper.move is none
   expect not player.screen().contains("Ready in")
