@@ -50,7 +50,8 @@ These hold for every tick and every key of a game. The game's tick and key press
 - **Banking.** Outside practice, the tick that finishes a run out without a trip banks all of the routine's points, and nothing else changes the bank. It never goes down during a game, and a new game can start only after the third go. That N does nothing during a go is only tested.
 - **Marks.** The marks always come from the go as it is now, played on to their tick with no key. A key has a mark at a tick just if the go hasn't ended, the key isn't refused then, there's been no trip once the move under way and its own ticks have passed, and the last move recorded by then jumped a rope. That this last move is the key's own, which marks are dots, and drawing them are only tested.
 - **Practice** starts only after a trip. No tick, key or R in it changes the bank, which go it is, or the energy that the real trip left, and the next go's turners rest from that energy. The best only ever rises to what's banked.
-- **A new go** starts with nothing at stake, no notice, a pace of 80 and no jumps remembered. The turners keep a third of their tiredness.
+- **The count.** While a go that's under way is paused or being counted in, nothing in it changes: not the ropes, the turners, the points, its clock, a kept key or the notice. The one exception is leaving practice. Resuming starts the count from 3 just if the jumper is running in or between the ropes, with no trip or clean exit yet. How long it lasts and what it shows are only tested.
+- **A new go** starts with nothing at stake, no notice, no count, a pace of 80 and no jumps remembered. The turners keep a third of their tiredness.
 - **Clearance.** The circle that the ropes sweep shrinks all the way from the middle to each turner.
 
 ## What's only tested
@@ -62,6 +63,7 @@ These hold for every tick and every key of a game. The game's tick and key press
 - **Verdicts,** against trying the key at every tick, and **where practice goes back to.** Also that it runs at 15 ticks a second, even after a pause, and that N leaves it for the go that would have followed the trip.
 - **The ways in and out.** Every spot is tried at the start of a go, over the range of energy that a rest can leave. The way out from the middle is tried after a well-timed hop, facing either way, over the whole range of energy and pace. Both ranges are sampled.
 - **That the game comes back from Ctrl-Z paused,** and stays just as it was until Enter or P. That's tried on a fake terminal at random moments, and test/suspend.stet does it in the built program, under a shell.
+- **That the count lasts a second and a half,** to the millisecond, changes only the line of advice, and is followed by a whole tick. Also that P, Ctrl-Z and a small terminal pause it, and that N leaves practice during it. A routine that's paused at random moments ends just as it does with no pause.
 - The exact pace that a leap calls for, that the turners settle to within 2 of a steady rhythm, how much a pass tires the turners, and their top pace.
 - Where a move lands and which way it then faces, the body's poses, that it's off the ground just during a leap, and that it doesn't shift until a move's first tick.
 - The tables of worth and multipliers, the timing screen, pausing, and which key is which move. test/run.stet plays a go and starts practice in the built program.

@@ -52,6 +52,9 @@ fn pressed_move(is_jumping: Bool) -> Move? {
 }
 
 fn App.tick(edit self) {
+  // Neither a pause nor its count takes a tick.
+  proved require @phase is :playing
+
   claim identical(@game, (old @game).after_tick()) and @best == max(old @best, @game.banked)
 
   @game.tick()
@@ -60,6 +63,8 @@ fn App.tick(edit self) {
 }
 
 fn App.press(edit self, move: Move) {
+  proved require @phase is :playing
+
   claim @best == old @best
 
   @game.press(move) catch refusal {
@@ -133,6 +138,8 @@ fn show_timing(app: App) {
 }
 
 fn play(edit app: App) {
+  proved require app.phase is :playing
+
   // Each speed has its own timer, so that its first tick is a whole one.
   (timer, period) = if app.game.is_practice() {
     ("practice", 2 * tick_time)
@@ -157,6 +164,17 @@ fn count_in(edit app: App) {
 }
 
 fn wait_to_play(edit app: App) {
+  // A jumper who's between the ropes, or running in, never gets less than the whole count.
+  spec routine = (old app).game.routine
+  claim if old app.phase is :paused and app.phase is not :paused {
+    if routine.outcome is :playing
+        and (routine.jumper.is_inside or routine.jumper.move == :run_in) {
+      app.phase is :counting(3)
+    } else {
+      app.phase is :playing
+    }
+  }
+
   if ui.is_pressed(:enter) or is_letter_pressed('p') { app.resume() }
   help.show()
 }
@@ -164,6 +182,12 @@ fn wait_to_play(edit app: App) {
 // This runs again after every key or timer, so change the state only inside a handler, or in a way
 // that's safe to repeat.
 pub fn show(edit app: App) {
+  // Until play goes on, the game is just as it was paused, unless the jumper leaves practice.
+  claim if old app.phase is not :playing
+      and (not (old app.game).has_go_ended() or app.game.is_practice()) {
+    identical(app, App { ..old app, phase: app.phase })
+  }
+
   if is_letter_pressed('q') { ui.quit() }
 
   // Left to term_ui, Ctrl-Z would suspend the program without pausing the game.
