@@ -645,7 +645,7 @@ test "however a routine is paused and resumed, it ends as it would have with no 
   pauses: List<(u8, u8)>,
 ) {
   set_time_limit(120s)
-  var player = after_opening(), unpaused = after_opening()
+  var player = after_opening(), unpaused = Player { app: player.app }
   for (tick, key) in [(106, "h"), (152, " "), (175, "\r"), (200, "")] {
     for (moment, choice) in pauses.first_items(3) {
       // Each pause is broken into by another, somewhere in its count.
