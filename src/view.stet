@@ -164,7 +164,7 @@ fn count_in(edit app: App) {
 }
 
 fn wait_to_play(edit app: App) {
-  // A jumper who's between the ropes, or running in, never gets less than the whole count.
+  // A jumper who's between the ropes, or running in, is counted in from 3, and nobody else is.
   spec routine = (old app).game.routine
   claim if old app.phase is :paused and app.phase is not :paused {
     if routine.outcome is :playing
