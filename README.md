@@ -40,33 +40,41 @@ R goes back to when your last finished move began, or to the start of the go, an
 
 ## What's proved
 
-These hold for every tick and every key of a game. The game's tick and key press are proved to do just what the routine's do.
+These hold for every tick and every key of a game, apart from the gaps that are listed after them.
 
-- **Trips.** A trip is always at a dot that both a rope and the body fill. That body is the jumper's present pose, or a stage on the way to it from the last one. After a tick with no trip, the body is in its present pose, no rope is touching it, and no stage on the way met one. A key press can't cause a trip by itself. The proofs take the ropes' dots, the poses, the stages and the boxes around them as given.
-- **The turners.** Within a go, their pace changes only at a pass. It then moves by 1 to 3 toward the average that their last three jumps called for, rounded down, or toward their top pace if that's lower. They remember a jump just when a rope passes while the jumper is in a leap, between the ropes or running in. An early jump never calls for a slower pace, nor a late one for a faster, unless the jumper's rhythm does. One that's on time calls for no change, unless that rhythm is a whole tick or more off their beat. They tire only at a pass with the jumper in. The ropes turn by just the pace in each tick, and no further in one with a trip.
-- **Good timing.** For as long as every rope of a go has been jumped, and every leap recorded as on time, the pace changes only by falling to the turners' top pace. Measuring the lateness is only tested, and so is measuring the rhythm once a leap has been off.
-- **Ticks.** A move goes on one tick at a time, and ends on exactly its last tick unless a trip stops it. No key cuts it short, and it never ends past the last spot. A move starts only from a key. One that's pressed in a move's last 5 ticks is kept if its move can follow, and refused if not. The last key that was kept starts its move on landing, once, and a refused key changes nothing.
+- **Trips.** You trip only at a dot that both a rope and your body fill, in its present pose or on its way there from the last one. After a tick with no trip, no rope is touching you, and your body met none on its way. Pressing a key can't trip you by itself.
+- **The turners' pace** changes only at a pass, which is when a rope reaches the bottom. It then moves by 1 to 3 toward the average that your last three jumps called for, rounded down, or toward their top pace if that's lower. The ropes turn by just that pace in each tick, or by less if a trip stops them.
+- **What steers and tires them.** A jump counts just when a rope passes during your leap, between the ropes or running in. An early jump never calls for a slower pace, nor a late one for a faster, unless your rhythm does. One that's on time calls for no change, unless your rhythm is a whole tick or more off their beat. They tire only at a pass while you're in or running in.
+- **Good timing.** For as long as you've jumped every rope of a go on time, the pace changes only by falling to the turners' top pace.
+- **Ticks.** A move starts only from a key, and ends on exactly its last tick unless a trip stops it. No key cuts it short, and it never ends past the last spot. A key in a move's last 5 ticks is kept if its move can follow, and refused if not. The last key that was kept starts its move on landing, once, and a refused key changes nothing in the go.
 - **Scoring.** Points are put at stake only as a move ends, and only if a rope passed during its leap. It earns its worth times the multiplier where it lands, or half of that if it repeats the last trick that scored.
-- **Banking.** Outside practice, the tick that finishes a run out without a trip banks all of the routine's points, and nothing else changes the bank. It never goes down during a game, and a new game can start only after the third go. That N does nothing during a go is only tested.
-- **Marks.** The marks always come from the go as it is now, played on to their tick with no key. A key has a mark at a tick just if the go hasn't ended, the key isn't refused then, there's been no trip once the move under way and its own ticks have passed, and the last move recorded by then jumped a rope. That this last move is the key's own, which marks are dots, and drawing them are only tested.
-- **Practice** starts only after a trip. No tick, key or R in it changes the bank, which go it is, or the energy that the real trip left, and the next go's turners rest from that energy. The best only ever rises to what's banked.
-- **The count.** While a go that's under way is paused or being counted in, nothing in it changes: not the ropes, the turners, the points, its clock, a kept key or the notice. The one exception is leaving practice. Resuming starts the count from 3 just if the jumper is running in or between the ropes, with no trip or clean exit yet. How long it lasts and what it shows are only tested.
-- **A new go** starts with nothing at stake, no notice, no count, a pace of 80 and no jumps remembered. The turners keep a third of their tiredness.
+- **Banking.** Outside practice, a run out that ends with no trip banks all of the routine's points, and nothing else adds to the bank. The bank never goes down until a new game, after the third go. The best only ever rises to what's banked.
+- **Marks** are never out of date: they come from playing ahead from the go as it is now. A key has a mark just if, played ahead, it isn't refused, nothing trips you, and the last move to finish jumped a rope. A go that has ended has no marks.
+- **Practice** starts only after a trip. Nothing that you do in it changes the bank, which go it is, or the energy that the turners bring to the next go.
+- **Pausing and the count.** While a go that's under way is paused or being counted in, nothing in it changes unless you leave practice: not the ropes, the turners, the points, its clock, a kept key or the notice. Resuming starts the count from 3 just if you're running in or between the ropes, and the go hasn't ended.
+- **A new go** starts with nothing at stake, no notice, no count, a pace of 80 and no jumps remembered. Within a game, the turners keep a third of their tiredness.
 - **Clearance.** The circle that the ropes sweep shrinks all the way from the middle to each turner.
+
+Those proofs rely on these, which are only tested:
+
+- Which dots the ropes and the body fill, in each pose and on the way between two.
+- Measuring how early or late a leap was, and your rhythm once a leap has been off.
+- Which moves are allowed where, and that the game and the marks are given the move for the key that you pressed.
+- That the marks play ahead to just the end of the key's own move. So it's tested, and not proved, that a key pressed on its mark never trips you.
 
 ## What's only tested
 
 - **That a rope never goes through the body,** which needs the stages of both to be small enough. On every tick of every move, from every spot and at three energies, a rope is put where the skeleton crosses the ropes' circle, and swung past where it rests on it. Each has to trip.
 - **That the screen draws those same dots:** all of them from the side, and those level with the jumper from the end. The dots that a rope can touch are compared with those that are drawn, for every pose and stage at one spot. Also that the ropes' dots follow their circle.
 - **That the screen's numbers are true.** Each key's move takes the ticks in its lane, 30 ticks take a second however many keys are pressed, and the timing screen's seconds are a clock's.
-- **The lanes.** In random goes, every mark and every gap is compared with what happens when the key is pressed. On the screen, each key works up to the last instant that its mark is on the line.
+- **The lanes.** In random goes, every mark and every gap is compared with what happens when the key is pressed. Which marks are dots, and drawing them, are tested too. On the screen, each key works up to the last instant that its mark is on the line.
 - **Verdicts,** against trying the key at every tick, and **where practice goes back to.** Also that it runs at 15 ticks a second, even after a pause, and that N leaves it for the go that would have followed the trip.
-- **The ways in and out.** Every spot is tried at the start of a go, over the range of energy that a rest can leave. The way out from the middle is tried after a well-timed hop, facing either way, over the whole range of energy and pace. Both ranges are sampled.
+- **The ways in and out.** Every spot is tried at the start of a go, over the range of energy that a rest can leave. The way out from the middle is tried after a well-timed hop, facing either way, over the whole range of energy and pace. Both ranges are sampled. Other moves aren't covered: at a slow pace, a marked handspring can land in the middle with the next rope too close to jump.
 - **That the game comes back from Ctrl-Z paused,** and stays just as it was until Enter or P. That's tried on a fake terminal at random moments, and test/suspend.stet does it in the built program, under a shell.
 - **That the count lasts a second and a half,** to the millisecond, changes only the line of advice, and is followed by a whole tick. Also that P, Ctrl-Z and a small terminal pause it, and that N leaves practice during it. A routine that's paused at random moments ends just as it does with no pause.
 - The exact pace that a leap calls for, that the turners settle to within 2 of a steady rhythm, how much a pass tires the turners, and their top pace.
 - Where a move lands and which way it then faces, the body's poses, that it's off the ground just during a leap, and that it doesn't shift until a move's first tick.
-- The tables of worth and multipliers, the timing screen, pausing, and which key is which move. test/run.stet plays a go and starts practice in the built program.
+- The tables of worth and multipliers, the timing screen, which keys pause, and that N does nothing during a real go. test/run.stet plays a go and starts practice in the built program.
 
 That a key doesn't make the ropes stutter was measured by hand. Working out the marks again takes about 14 ms of a tick's 33.
 
