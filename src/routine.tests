@@ -156,6 +156,29 @@ test "hops that are all on time hold the pace until the turners are too tired fo
   expect paces.find(70) == 77 and paces.reversed().is_sorted()
 }
 
+// Runs in at tick 5, and hops at each of `ticks`. Returns each hop's lateness and pace.
+fn hops_at(ticks: [Int]) -> List<(Int, Int)> {
+  var routine = fresh()
+  wait(edit routine, 5)
+  perform(edit routine, :run_in)
+  for tick in ticks {
+    wait(edit routine, tick - routine.clock)
+    perform(edit routine, :hop)
+  }
+
+  routine.steps[1..].map(step => (step.lateness[0], Int(step.pace)))
+}
+
+test "hops that are on time hold a pace that the turners were hurried to" {
+  expect hops_at([35, 58, 80, 104, 124, 144, 164, 185, 205, 225, 245])
+    == [(-3, 80), (-3, 83), (-3, 86)] + List.filled(8, (0, 89))
+}
+
+test "hops that are on time hold a pace that the turners were slowed to" {
+  expect hops_at([41, 64, 87, 109, 133, 158, 183])
+    == [(3, 80), (3, 77), (3, 74)] + List.filled(4, (0, 73))
+}
+
 test "hops and turns that are all on time hold the pace" {
   var routine = inside_at(0)
   for trick in 0..30 {
