@@ -413,6 +413,14 @@ pub fn Routine.tick(edit self) {
   claim is_gradual(old @turners, @turners)
   claim follows_jumper(old @turners, @turners, @jumper.as_seen())
 
+  // Any jump that's on time steadies the turners, and only one that's early or late upsets them.
+  // While they're steady, the pace changes only when they're too tired to keep it up.
+  claim if @lateness == old @lateness + [0] { @turners.is_steady() }
+  claim if (old @turners).is_steady() {
+    (@turners.pace == old @turners.pace or @turners.pace == (old @turners).pace_kept_up())
+      and (@turners.is_steady() or @lateness.size > old @lateness.size)
+  }
+
   // A go starts in step, and stays so while every rope is jumped on time. All that while, the pace
   // changes only when the turners are too tired to keep it up.
   claim if (old self).is_in_step(left: 0) {

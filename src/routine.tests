@@ -204,6 +204,25 @@ test "whatever tricks are done on time, the pace only ever falls to what the tur
   }
 }
 
+test "whatever came before an on-time jump, only tiring changes the pace until one is off time" (
+  energy: turners.Energy,
+  choices: List<(u8, u8)>,
+) {
+  var routine = Routine.new(Turners.new(energy))
+  enter_at(edit routine, 0)
+  for (trick, timing) in choices.first_items(30) {
+    before = routine.turners
+    was_on_time = routine.steps.last()?.lateness == [0]
+    side_hop: Move = if routine.jumper.spot > 0 { :hop_left } else { :hop_right }
+    late = [-3, 0, 3, 0, -2, 0, 1][timing % 7]
+    perform_in_time(edit routine, [Move.hop, Move.turn, side_hop][trick % 3], late)
+    if routine.outcome is not :playing { return }
+    if was_on_time {
+      expect routine.turners.pace == min(before.pace, 70 + before.energy / 25)
+    }
+  }
+}
+
 test "a run in that's on time doesn't hurry the turners" {
   var routine = inside_at(0)
   perform_in_time(edit routine, :hop)
