@@ -11,7 +11,7 @@
 5. There's never more room near a turner than there is nearer the middle.
 6. At the start of every go, every spot has a way in and out. The middle has a way out however tired the turners get.
 7. After Ctrl-Z, the ropes don't move again until I press a key to resume.
-8. While every leap of a go is on time and I jump every rope, the pace changes only when the turners are too tired to keep it up.
+8. From an on-time jump until I jump early or late, the pace changes only when the turners are too tired to keep it up.
 9. A key pressed with its mark on the line never trips me before its move ends, unless I replace it with another. Every safe moment has its mark.
 10. Nothing that I do in practice changes my bank, my best, which go I'm on, or the energy that the turners bring to the next one.
 11. The count after a pause takes no ticks. The ropes, the turners and my points are the same at its end as when I paused, and it adds nothing to a routine's timing.
@@ -31,7 +31,8 @@
 - Practice goes back to when my last finished move began, with that move under way and no key kept, or to the go's start if none had finished. A side hop outside the ropes counts as a move, here and for a verdict.
 - R works only after a trip, in a real go or in practice. N leaves practice at once, even during the count, and does what it would have done right after the real trip. N does nothing on the pause screen, or while a real go is being played or counted in.
 - The colors for the run in and the run out are advice. Any way through that touches no rope counts.
-- Every go starts at a pace of 80, and the pace stays between 60 and 110. The turners aim for the average that the last three jumps called for, rounded down. A jump calls for the time since the one before, plus a third of its lateness. If the leap is on time, and that time is less than one tick off the turners' beat, which is the time between two passes at their present pace, it's taken to be just their beat. So is that of a go's first jump, however it's timed.
+- Every go starts at a pace of 80, and the pace stays between 60 and 110. The turners aim for the average that the last three jumps called for, rounded down. An early or late jump calls for the time since the one before, plus a third of its lateness. For a go's first jump, that time is taken to be the turners' beat, which is the time between two passes at their present pace.
+- After any on-time jump, whatever its rhythm, the turners remember three jumps that each called for the pace that they have just after that pass.
 - Each pass with the jumper in costs the turners energy, and more at a fast pace. Waiting outside costs none. With none left, their top pace is 70.
 - Between goes, the turners get back two thirds of the energy that they're missing.
 - Nothing is saved, so the best score lasts until the program quits.

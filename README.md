@@ -44,8 +44,8 @@ These hold for every tick and every key of a game, apart from the gaps that are 
 
 - **Trips.** You trip only at a dot that both a rope and your body fill, in its present pose or on its way there from the last one. After a tick with no trip, no rope is touching you, and your body met none on its way. Pressing a key can't trip you by itself.
 - **The turners' pace** changes only at a pass, which is when a rope reaches the bottom. It then moves by 1 to 3 toward the average that your last three jumps called for, rounded down, or toward their top pace if that's lower. The ropes turn by just that pace in each tick, or by less if a trip stops them.
-- **What steers and tires them.** A jump counts just when a rope passes during your leap, between the ropes or running in. An early jump never calls for a slower pace, nor a late one for a faster, unless your rhythm does. One that's on time calls for no change, unless your rhythm is a whole tick or more off their beat. They tire only at a pass while you're in or running in.
-- **Good timing.** For as long as you've jumped every rope of a go on time, the pace changes only by falling to the turners' top pace.
+- **What steers and tires them.** A jump counts just when a rope passes during your leap, between the ropes or running in. An early jump never calls for a slower pace, nor a late one for a faster, unless your rhythm does. After one that's on time, which is when the rope passes halfway through your leap, all three that they remember call for the pace that they have just after that pass. They tire only at a pass while you're in or running in.
+- **Good timing.** From the start of a go, or from any jump that's on time, until you jump early or late, the pace changes only by falling to the turners' top pace.
 - **Ticks.** A move starts only from a key, and ends on exactly its last tick unless a trip stops it. No key cuts it short, and it never ends past the last spot. A key in a move's last 5 ticks is kept if its move can follow, and refused if not. The last key that was kept starts its move on landing, once, and a refused key changes nothing in the go.
 - **Scoring.** Points are put at stake only as a move ends, and only if a rope passed during its leap. It earns its worth times the multiplier where it lands, or half of that if it repeats the last trick that scored.
 - **Banking.** Outside practice, a run out that ends with no trip banks all of the routine's points, and nothing else adds to the bank. The bank never goes down until a new game, after the third go. The best only ever rises to what's banked.
@@ -58,7 +58,7 @@ These hold for every tick and every key of a game, apart from the gaps that are 
 Those proofs rely on these, which are only tested:
 
 - Which dots the ropes and the body fill, in each pose and on the way between two.
-- Measuring how early or late a leap was, and your rhythm once a leap has been off.
+- Measuring how early or late a leap was, and your rhythm.
 - Which moves are allowed where, and that the game and the marks are given the move for the key that you pressed.
 - That the marks play ahead to just the end of the key's own move. So it's tested, and not proved, that a key pressed on its mark never trips you.
 
@@ -72,7 +72,7 @@ Those proofs rely on these, which are only tested:
 - **The ways in and out.** Every spot is tried at the start of a go, over the range of energy that a rest can leave. The way out from the middle is tried after a well-timed hop, facing either way, over the whole range of energy and pace. Both ranges are sampled. Other moves aren't covered: at a slow pace, a marked handspring can land in the middle with the next rope too close to jump.
 - **That the game comes back from Ctrl-Z paused,** and stays just as it was until Enter or P. That's tried on a fake terminal at random moments, and test/suspend.stet does it in the built program, under a shell.
 - **That the count lasts a second and a half,** to the millisecond, changes only the line of advice, and is followed by a whole tick. Also that P, Ctrl-Z and a small terminal pause it, and that N leaves practice during it. A routine that's paused at random moments ends just as it does with no pause.
-- The exact pace that a leap calls for, that the turners settle to within 2 of a steady rhythm, how much a pass tires the turners, and their top pace.
+- The exact pace that an early or late leap calls for, that the turners settle to within 2 of a steady rhythm, how much a pass tires the turners, and their top pace.
 - Where a move lands and which way it then faces, the body's poses, that it's off the ground just during a leap, and that it doesn't shift until a move's first tick.
 - The tables of worth and multipliers, the timing screen, which keys pause, and that N does nothing during a real go. test/run.stet plays a go and starts practice in the built program.
 

@@ -81,11 +81,12 @@ pub fn stances_at(spot: Int) -> List<Jumper> {
 pub fn settled_turners(energy: Energy, pace: Int) -> Turners {
   var turners = Turners.new(energy)
 
-  // Their last three jumps are made earlier, one tick of one jump at a time, until they call for
-  // it.
-  for total in reverse -63..=69 {
+  // Their last three jumps are made quicker, a third of a tick of one jump at a time, until they
+  // call for it. Each is early, since one that's on time would call for no change.
+  for total in reverse 9 * 16..=9 * 30 {
     for jump in 0..3 {
-      turners.watch_jump(gap: none, late: (total + jump).floor_div(3))
+      thirds = (total + jump) / 3
+      turners.watch_jump(gap: thirds / 3 + 1, late: thirds % 3 - 3)
     }
 
     if turners.target_pace() >= pace { break }

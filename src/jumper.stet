@@ -65,6 +65,13 @@ pub spec fn Jumper.is_in_the_air(self) -> Bool {
   0 < into_leap < 12 or (move is :handspring and 20 < into_leap < 32)
 }
 
+// Whether the jumper is halfway through a leap, which is when a rope should pass.
+pub spec fn Jumper.is_at_the_peak(self) -> Bool {
+  move = @move else return false
+  into_leap = @elapsed - move.takeoff
+  into_leap == 6 or (move is :handspring and into_leap == 26)
+}
+
 // Says why `move` can't start now. Outside the ropes, side hops choose where to go in.
 pub fn Jumper.refusal(self, move: Move) -> Refusal? {
   if @move is not none { return :busy }

@@ -52,7 +52,7 @@ pub fn Routine.new(turners: Turners) -> Routine {
   claim result.outcome is :playing and result.turners == turners
   claim not result.jumper.is_inside and result.jumper.move is none and result.next_move is none
   claim result.steps.is_empty() and result.lateness.is_empty()
-  claim if turners.asked.is_empty() { result.is_in_step(left: 0) }
+  claim if turners.asked.is_empty() { result.turners.is_steady() }
 
   jumper = Jumper.new()
   Routine { jumper, body: figure.body(jumper), turners }
@@ -130,7 +130,7 @@ pub fn Routine.press(edit self, move: Move) {
   // A key can't trip the jumper, score, steer the turners or cut a move short.
   claim @outcome == old @outcome and @steps == old @steps and @turners == old @turners
   claim identical(@body, old @body) and @jumper.as_seen() == (old @jumper).as_seen()
-  claim @lateness == old @lateness and @is_in_step(left: 0) == (old self).is_in_step(left: 0)
+  claim @lateness == old @lateness
   claim if old @jumper.move is not none { @jumper == old @jumper }
 
   // A key is kept in a move's last 5 ticks, if its own is allowed where that lands. Otherwise
@@ -162,18 +162,8 @@ pub fn Routine.press(edit self, move: Move) {
 // Whether the jumper is between the ropes, or on the way there.
 pub fn Routine.is_jumping(self) -> Bool { @jumper.is_inside or @jumper.move == :run_in }
 
-// Whether a jump that peaked now would leave the turners steady.
-spec fn Routine.is_due_a_jump(self) -> Bool {
-  peak = @last_peak else return @turners.is_steady()
-  @turners.is_steady() and @turners.allows_gap(@clock - peak)
-}
-
 // A rope has just passed the bottom. If that was under a leap, the turners take note.
 fn Routine.note_pass(edit self) {
-  claim if @lateness == old @lateness + [0] and (old self).is_due_a_jump() {
-    @turners.is_steady() and @last_peak == @clock
-  }
-
   move = @jumper.move else return
   aloft = move.time_aloft(@jumper.elapsed) else return
   late = air_ticks / 2 - aloft
@@ -239,7 +229,7 @@ spec fn is_gradual(before: Turners, after: Turners) -> Bool {
 }
 
 // The turners tire just when a rope passes with the jumper in, and they remember a jump just when
-// the jumper is also in the air.
+// the jumper is also in the air. One that's at its peak is on time, and replaces all the others.
 spec fn follows_jumper(before: Turners, after: Turners, jumper: Jumper) -> Bool {
   is_for_jumper = has_passed(before, after) and (jumper.is_inside or jumper.move == :run_in)
   is_energy_right = if is_for_jumper and before.energy > 0 {
@@ -249,7 +239,11 @@ spec fn follows_jumper(before: Turners, after: Turners, jumper: Jumper) -> Bool 
   }
 
   is_memory_right = if is_for_jumper and jumper.is_in_the_air() {
-    has_one_more_jump(before.asked, after.asked)
+    if jumper.is_at_the_peak() {
+      after.is_holding()
+    } else {
+      has_one_more_jump(before.asked, after.asked)
+    }
   } else {
     after.asked == before.asked
   }
@@ -267,27 +261,15 @@ spec fn notes_leap(before: Routine, after: Routine) -> Bool {
   }
 }
 
-// What's true of a go for as long as every rope has been jumped on time, when the ropes have `left`
-// to turn in this tick. The last jump peaked in the tick of the last pass, which ended less than a
-// tick's turn past the bottom. That may have been at a faster pace, if the turners have tired.
-spec fn Routine.is_in_step(self, left: Int) -> Bool {
-  peak = @last_peak else return @turners.is_steady()
-  past_bottom = @turners.swing().angle % ropes.half_turn + left - (@clock - peak) * @turners.pace
-  @turners.is_steady()
-    and @is_seen_jumping()
-    and peak <= @clock
-    and past_bottom >= 0
-    and (past_bottom < @turners.pace or @turners.is_at_top_pace())
-}
-
-spec fn Routine.is_seen_jumping(self) -> Bool {
-  @jumper.is_inside or @jumper.as_seen().move == :run_in
-}
-
-// Whether any rope that passed with the jumper in was under a leap that's recorded as on time.
-spec fn is_on_time(before: Routine, after: Routine) -> Bool {
-  not (has_passed(before.turners, after.turners) and after.is_seen_jumping())
-    or after.lateness == before.lateness + [0]
+// A jump that's on time steadies the turners, and only one that's early or late upsets them. While
+// they're steady, the pace changes only when they're too tired to keep it up.
+spec fn holds_pace(before: Routine, after: Routine) -> Bool {
+  (was, now) = (before.turners, after.turners)
+  is_on_time = after.lateness == before.lateness + [0]
+  has_jumped = after.lateness.size > before.lateness.size
+  is_pace_held = now.pace == was.pace or now.pace == was.pace_kept_up()
+  (now.is_steady() or not is_on_time)
+    and (not was.is_steady() or (is_pace_held and (now.is_steady() or has_jumped)))
 }
 
 // Turns the ropes for one tick. If one meets the body, they stop right there, so the screen shows
@@ -307,11 +289,7 @@ fn Routine.sweep(edit self) -> Contact? {
 
   claim is_within_a_tick(old @turners, @turners) and notes_leap(old self, self)
   claim @jumper == old @jumper and @outcome == old @outcome and @steps == old @steps
-  claim if result is none
-      and (old self).is_in_step(old @turners.pace)
-      and is_on_time(old self, self) {
-    @is_in_step(left: 0)
-  }
+  claim holds_pace(old self, self)
 
   var left = @turners.pace
   loop {
@@ -320,21 +298,13 @@ fn Routine.sweep(edit self) -> Contact? {
     invariant @turners.swing().angle
       == ((old @turners).swing().angle + old @turners.pace - left) % ropes.full_turn
     invariant is_gradual(old @turners, @turners) and follows_jumper(old @turners, @turners, @jumper)
-    invariant notes_leap(old self, self)
-    invariant if (old self).is_in_step(old @turners.pace) and is_on_time(old self, self) {
-      @is_in_step(left)
-    }
+    invariant notes_leap(old self, self) and holds_pace(old self, self)
 
     contact = find_contact(@turners.swing(), @body)
     if contact is not none or left == 0 { return contact }
     step = min(left, sweep_step)
-    spec was_in_step = @is_in_step(left)
     left -= step
-    if @turners.turn(step, @is_jumping()) and @is_jumping() {
-      prove if was_in_step { @is_due_a_jump() }
-      @note_pass()
-      prove if was_in_step and is_on_time(old self, self) { @is_in_step(left) }
-    }
+    if @turners.turn(step, @is_jumping()) and @is_jumping() { @note_pass() }
   }
 }
 
@@ -412,24 +382,7 @@ pub fn Routine.tick(edit self) {
   claim (@turners.pace - old @turners.pace).abs() <= 3
   claim is_gradual(old @turners, @turners)
   claim follows_jumper(old @turners, @turners, @jumper.as_seen())
-
-  // Any jump that's on time steadies the turners, and only one that's early or late upsets them.
-  // While they're steady, the pace changes only when they're too tired to keep it up.
-  claim if @lateness == old @lateness + [0] { @turners.is_steady() }
-  claim if (old @turners).is_steady() {
-    (@turners.pace == old @turners.pace or @turners.pace == (old @turners).pace_kept_up())
-      and (@turners.is_steady() or @lateness.size > old @lateness.size)
-  }
-
-  // A go starts in step, and stays so while every rope is jumped on time. All that while, the pace
-  // changes only when the turners are too tired to keep it up.
-  claim if (old self).is_in_step(left: 0) {
-    @turners.pace == old @turners.pace or @turners.pace == (old @turners).pace_kept_up()
-  }
-
-  claim if (old self).is_in_step(left: 0) and is_on_time(old self, self) and @outcome is :playing {
-    @is_in_step(left: 0)
-  }
+  claim holds_pace(old self, self)
 
   if @outcome is not :playing { return }
   @clock += 1

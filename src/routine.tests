@@ -474,12 +474,12 @@ test "the middle has a way out from fresh to worn out, at the slowest pace and t
 
 test "the middle has a way out at every pace, even while it's changing" {
   set_time_limit(120s)
-  (energy, gap) = (each(0..=5) * 200, each(16, 30))
+  (energy, gap) = (each(0..=5) * 200, each(17, 31))
   for pace in slowest_pace..=fastest_pace {
     var turners = helpers.settled_turners(energy, pace)
     if turners.pace < pace { break }
     expect turners.pace == pace
-    for _ in 0..3 { turners.watch_jump(gap, late: 0) }
+    for _ in 0..3 { turners.watch_jump(gap, late: -3) }
     expect_way_out(turners, ropes.half_turn + 500)
   }
 }

@@ -123,19 +123,16 @@ pub spec fn has_one_more_jump(before: [Pace], after: [Pace]) -> Bool {
   after.size == kept.size + 1 and after[..kept.size] == kept
 }
 
-// Whether a rhythm is less than a tick off their beat, or quicker when they're too tired to follow.
-pub spec fn Turners.allows_gap(self, gap: Int?) -> Bool {
-  ticks = gap else return true
-  0 <= ticks * @pace < half_turn + @pace
-    and (ticks * @pace > half_turn - @pace or @is_at_top_pace())
+// Whether they remember three jumps that each called for the pace that they have now.
+pub spec fn Turners.is_holding(self) -> Bool {
+  @asked.size == 3 and every pace in @asked { pace == @pace }
 }
 
-// Takes note of a jump over a rope. `gap` is the ticks since the one before, if there was one, and
-// `late` is how many ticks after the rope's pass it peaked. The gap gives the jumper's rhythm, and
-// a third of the lateness is added to bring the ropes back under the middle of the jumps.
+// Takes note of a jump over the rope that has just passed. `gap` is the ticks since the one before,
+// if there was one, and `late` is how many ticks after the pass it peaked.
 pub fn Turners.watch_jump(edit self, gap: Int?, late: Int) {
   claim @pace == old @pace and @energy == old @energy and @swing() == (old self).swing()
-  claim has_one_more_jump(old @asked, @asked)
+  claim if late == 0 { @is_holding() } else { has_one_more_jump(old @asked, @asked) }
 
   // An early jump never calls for a slower pace, nor a late one for a faster, unless the jumper's
   // own rhythm does. A leap can be at most 5 ticks early, or it would have landed.
@@ -147,25 +144,16 @@ pub fn Turners.watch_jump(edit self, gap: Int?, late: Int) {
     @asked[@asked.size - 1] <= @pace
   }
 
-  // One that's on time calls for no change, unless that rhythm does by a whole tick or more.
-  claim if late == 0 and 0 <= (gap else 0) * @pace < half_turn + @pace {
-    @asked[@asked.size - 1] >= @pace
+  // The jumps before an on-time one are forgotten, or they'd go on pulling the pace away.
+  if late == 0 {
+    @asked = List.filled(jumps_remembered, @pace)
+    return
   }
-
-  claim if late == 0 and (gap else half_turn) * @pace > half_turn - @pace {
-    @asked[@asked.size - 1] <= @pace
-  }
-
-  // A jump that's on time, in a rhythm that they allow, leaves them steady.
-  claim if (old self).is_steady() and late == 0 and @allows_gap(gap) { @is_steady() }
 
   // Time is measured by the angle that the ropes turn in it, since the time between two passes
-  // needn't be a whole number of ticks.
-  measured = if gap is some(ticks) { ticks * @pace } else { half_turn }
-
-  // Jumps come at whole ticks, so one that's on time and less than a tick off the beat is as near
-  // as it can be. Any other counts in full, or the turners would overshoot a steady rhythm.
-  rhythm = if late == 0 and (measured - half_turn).abs() < @pace { half_turn } else { measured }
+  // needn't be a whole number of ticks. The gap gives the jumper's rhythm, and a third of the
+  // lateness is added to bring the ropes back under the middle of the jumps.
+  rhythm = if gap is some(ticks) { ticks * @pace } else { half_turn }
   thirds = 3 * rhythm + late * @pace
   pace = (3 * half_turn * @pace + thirds / 2) / max(thirds, 1)
   @asked.push(pace.clamp(slowest_pace, fastest_pace))

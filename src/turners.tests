@@ -2,9 +2,12 @@ fn Turners.turn_to_pass(edit self) {
   while not @turn(100, has_jumper: true) {}
 }
 
+// A jump that's 3 ticks early, and calls for a pass every `ticks`.
+fn Turners.ask_for_beat(edit self, ticks: Int) { @watch_jump(gap: ticks + 1, late: -3) }
+
 test "a jump changes nothing until the next pass, and then only a little" {
   var turners = Turners.new()
-  turners.watch_jump(gap: 18, late: 0)
+  turners.ask_for_beat(18)
   expect not turners.turn(100, has_jumper: true) and turners.pace == 80
   var paces = List<Int>()
   for _ in 0..8 {
@@ -17,16 +20,16 @@ test "a jump changes nothing until the next pass, and then only a little" {
 
 test "only the last three jumps count" {
   var turners = Turners.new()
-  for gap in [30, 20, 20] { turners.watch_jump(gap, late: 0) }
+  for ticks in [30, 20, 20] { turners.ask_for_beat(ticks) }
   expect turners.target_pace() == 80
-  turners.watch_jump(gap: 20, late: 0)
+  turners.ask_for_beat(20)
   expect turners.target_pace() == 90
 }
 
 test "a fast pace is more tiring, and tired turners can't keep it up" {
   var fast = Turners.new(), slow = Turners.new()
-  fast.watch_jump(gap: 16, late: 0)
-  slow.watch_jump(gap: 30, late: 0)
+  fast.ask_for_beat(16)
+  slow.ask_for_beat(30)
   for _ in 0..40 {
     fast.turn_to_pass()
     slow.turn_to_pass()
@@ -38,19 +41,27 @@ test "a fast pace is more tiring, and tired turners can't keep it up" {
 test "their top pace falls from 110 when they're fresh to 70 when they're worn out" {
   (energy, top) = each((1000, 110), (500, 90), (0, 70))
   var turners = Turners.new(energy)
-  turners.watch_jump(gap: 10, late: 0)
+  turners.ask_for_beat(10)
   expect turners.target_pace() == top
 }
 
 // The pace that a jump calls for from turners who are at `pace`.
-fn called_for(pace: Pace, gap: Int, late: Int = 0) -> Int {
+fn called_for(pace: Pace, gap: Int, late: Int) -> Int {
   var turners = Turners { pace, energy: full_energy }
   turners.watch_jump(gap, late)
   turners.asked[0]
 }
 
-test "on time, a rhythm that's less than a tick off the turners' beat is taken to be their beat" {
-  expect [21, 22, 23, 24].map(gap => called_for(80, gap)) == [86, 80, 80, 75]
+test "whatever its rhythm, an on-time jump leaves three that called for the pace after its pass" {
+  var turners = Turners.new()
+  for _ in 0..each(1..=3) { turners.ask_for_beat(18) }
+  turners.turn_to_pass()
+  turners.watch_jump(gap: each(10, 21, 22, 23, 24, 70), late: 0)
+  expect turners.asked == [83, 83, 83]
+
+  // The next jump that's off time is one of three.
+  turners.ask_for_beat(18)
+  expect turners.asked == [83, 83, 100] and turners.target_pace() == 88
 }
 
 test "the rhythm of a leap that's early or late counts in full" {
@@ -59,22 +70,18 @@ test "the rhythm of a leap that's early or late counts in full" {
 }
 
 test "a go's first jump is taken to be on their beat, however it's timed" {
-  (late, pace) = each((-3, 84), (0, 80), (3, 77))
+  (late, pace, count) = each((-3, 84, 1), (0, 80, 3), (3, 77, 1))
   var turners = Turners.new()
   turners.watch_jump(gap: none, late)
-  expect turners.asked == [pace]
+  expect turners.asked == List.filled(count, pace)
 }
 
-test "a rhythm that's a whole tick off their beat counts in full" {
-  expect [19, 20, 21].map(gap => called_for(90, gap)) == [95, 90, 86]
-}
-
-test "every jump calls for the pace whose beat is its rhythm plus a third of its lateness" {
+test "a jump calls for a beat of its rhythm plus a third of its lateness, unless it's on time" {
   for pace in slowest_pace..=fastest_pace {
     beat = 60.0 * 30.0 / F64(pace)
     for gap in 10..=70 {
       for late in -5..=5 {
-        rhythm = if late == 0 and (F64(gap) - beat).abs() < 1.0 { beat } else { F64(gap) }
+        rhythm = if late == 0 { beat } else { F64(gap) }
 
         // A half rounds up, even if the float falls just short of it.
         exact = 60.0 * 30.0 / (rhythm + F64(late) / 3.0) + 1e-9
