@@ -661,3 +661,85 @@ test "however a routine is paused and resumed, it ends as it would have with no 
 
   expect player.app == unpaused.app and player.shows(["Clean exit! 370 points banked."])
 }
+
+// Presses the keys in a new game, and waits for the trip at `tick`.
+fn tripped_at(tick: Int, keys: [(Int, Str)]) -> Player {
+  var player = Player.new()
+  player.press_at(keys)
+  player.wait(tick - 1 - player.app.game.routine.clock)
+  expect not player.shows(["caught you"])
+  player.wait(1)
+  expect player.shows(["caught you"])
+  player
+}
+
+// Presses R, and expects to be back at `tick`, with `move` just begun.
+fn Player.expect_practice(edit self, tick: Int, move: Move?) {
+  @press("r")
+  routine = @app.game.routine
+  expect @shows(["PRACTICE"]) and routine.clock == tick
+  expect routine.jumper.move == move and routine.jumper.elapsed == 0
+}
+
+// The ticks of the go that have a mark in the Space lane.
+fn Player.hop_marks(edit self) -> List<Int> {
+  var ticks = List<Int>()
+  for ahead, char in @screen().lines()[19].char_list()[31..] {
+    if char is '▆' | '●' { ticks.push(@app.game.routine.clock + ahead) }
+  }
+
+  ticks
+}
+
+test "R goes back to before a hop that was too early to jump a rope" {
+  hops: List<(Int, Str)> = each([(30, " ")], [(25, " ")], [(30, " "), (42, " ")])
+  var player = tripped_at(45, [(5, "\r")] + hops)
+  player.expect_practice(5, :run_in)
+  expect player.hop_marks() == List.filled_by(10, at => 34 + at)
+}
+
+test "the same early hop in practice goes back to the same place, which has a clean exit" {
+  var player = tripped_at(45, [(5, "\r"), (30, " ")])
+  player.press("r")
+  first = player.screen()
+  player.press_at([(30, " "), (45, "")])
+  expect player.shows(["PRACTICE  The blue rope caught you standing."])
+  player.press("r")
+  expect player.screen() == first
+  player.press_at([(38, " "), (61, " "), (85, "\r"), (109, "")])
+  expect not player.shows(["Clean exit!"])
+  player.wait(1)
+  expect player.shows(["Clean exit! That would have banked 15 points."])
+}
+
+test "R goes back past a second hop or a run in that jumped no rope, but not past a good hop" {
+  var player = tripped_at(67, [(5, "\r"), (38, " "), (52, " ")])
+  player.expect_practice(38, :hop)
+  player = tripped_at(67, [(41, "\r")])
+  player.expect_practice(0, none)
+  player = tripped_at(112, [(0, "\x1b[C"), (50, "\r"), (83, " ")])
+  player.expect_practice(83, :hop)
+}
+
+// Late hops slow the turners, and then a marked handspring lands just before a rope.
+fn after_dead_end_handspring() -> Player {
+  hops = [88, 111, 135, 159, 184, 209, 235, 261, 287, 315].map(tick => (tick, " "))
+  var player = Player.new()
+  player.press_at([(0, "\x1b[D"), (15, "\x1b[D"), (55, "\r")] + hops + [(331, "")])
+  expect player.is_marked(5)
+  player.press("h")
+  player.wait(41)
+  expect player.app.game.routine.clock == 372
+  expect player.shows(["The orange rope caught you standing. 190 points lost."])
+  player
+}
+
+test "R goes back to before a marked handspring that left no way on" {
+  var player = after_dead_end_handspring()
+  player.expect_practice(315, :hop)
+  expect player.shows(["at stake 100 "])
+  player.press_at([(338, "\r"), (362, "")])
+  expect not player.shows(["Clean exit!"])
+  player.wait(1)
+  expect player.shows(["Clean exit! That would have banked 110 points."])
+}
