@@ -15,6 +15,7 @@
 9. A key pressed with its mark on the line never trips me before its move ends, unless I replace it with another. Every safe moment has its mark.
 10. Nothing that I do in practice changes my bank, my best, which go I'm on, or the energy that the turners bring to the next one.
 11. The count after a pause takes no ticks. The ropes, the turners and my points are the same at its end as when I paused, and it adds nothing to a routine's timing.
+12. Practice always starts where some key will be safe.
 
 ## Other rules
 - A rope trips only where it shares a dot with the body in all three dimensions. In one view alone, it may be passing in front or behind. In each tick the body moves first and then the ropes, both a dot at a time. At a trip they stop at the touch, which is drawn in red.
@@ -28,7 +29,8 @@
 - The lanes show now and the next 47 ticks, and look past the move under way and any kept key. The Enter lane is named for what Enter would do now. The passes in them suppose that the pace holds, and never hide a mark. A go that has ended has no marks.
 - A verdict counts from when I pressed the key, even if it was kept, to the nearest tick at which it was safe, had it been my only key since the move before began, or since the go did. A tie counts as early. A trip while standing has no verdict.
 - A trip on a move's last tick is a trip during that move. The move doesn't score or finish, its key wasn't safe, and there's a verdict.
-- Practice goes back to when my last finished move began, with that move under way and no key kept, or to the go's start if none had finished. A side hop outside the ropes counts as a move, here and for a verdict.
+- A finished move leaves a way on if, from its start, some key is safe at some tick. A mark doesn't promise one, even in the middle.
+- Practice goes back to when the latest finished move that leaves a way on began, with that move under way and no key kept, or to the go's start if there's none. A side hop outside the ropes counts as a move, here and for a verdict.
 - R works only after a trip, in a real go or in practice. N leaves practice at once, even during the count, and does what it would have done right after the real trip. N does nothing on the pause screen, or while a real go is being played or counted in.
 - The colors for the run in and the run out are advice. Any way through that touches no rope counts.
 - Every go starts at a pace of 80, and the pace stays between 60 and 110. The turners aim for the average that the last three jumps called for, rounded down. An early or late jump calls for the time since the one before, plus a third of its lateness. For a go's first jump, that time is taken to be the turners' beat, which is the time between two passes at their present pace.

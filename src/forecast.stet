@@ -1,11 +1,17 @@
 // When each key is safe to press. That's found by playing it on a copy of the go, so the marks
 // can't disagree with the rules.
 import ./moves { Move }
+import ./ropes { full_turn }
 import ./routine { Routine }
+import ./turners { slowest_pace }
 
 // How many ticks past the present one the forecast reaches.
 pub const ticks_ahead = 47
 pub type Ahead = Int where 0 <= it <= ticks_ahead
+
+// A search for a safe moment needn't look further than this. By then the ropes have come all the
+// way round, and have caught a jumper who's standing between them.
+pub const reach = full_turn / slowest_pace
 
 // `on_time` is safe too.
 pub type Mark = blank | safe | on_time
@@ -52,6 +58,17 @@ pub fn mark(routine: Routine, move: Move) -> Mark {
   step = ended.steps.last() else return :blank
   late = step.lateness.first() else return :blank
   if late == 0 { :on_time } else { :safe }
+}
+
+// Whether some key is safe at some tick from `start`, which is where `move` began.
+pub fn leaves_way_on(start: Routine, move: Move) -> Bool {
+  var routine = copy start
+  for _ in 0..move.ticks + reach {
+    if Move.all.any(next => mark(routine, next) is not :blank) { return true }
+    routine.tick()
+  }
+
+  false
 }
 
 // The go at one tick, and each move's mark there.

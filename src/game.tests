@@ -71,7 +71,7 @@ fn tripped() -> Game {
   game
 }
 
-test "practice goes back to where the last finished move began" {
+test "practice goes back to where the last finished move began, if it leaves a way on" {
   var game = tripped(), earlier = opening()
   press_at(edit earlier, [(83, :hop)])
   game.practice()

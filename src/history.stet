@@ -1,4 +1,5 @@
 // What a go remembers, to say what went wrong after a trip and to go back for practice.
+import ./forecast { leaves_way_on }
 import ./moves { Move }
 import ./routine { Routine }
 import ./verdict { Verdict, judge }
@@ -7,7 +8,7 @@ import ./verdict { Verdict, judge }
 data Attempt { move: Move, pressed_at: Int, start: Routine }
 
 pub type History {
-  // The go as the last finished move began, or at its start if none has finished.
+  // The go as its latest finished move with a way on began, or at its start if there's none.
   pub readonly checkpoint: Routine,
   // This is none until a trip catches the jumper during a move.
   pub readonly verdict: Verdict? = none,
@@ -40,7 +41,7 @@ pub fn History.note_tick(edit self, routine: Routine) {
   if routine.outcome is :tripped(_) {
     @verdict = @attempt.map(attempt => judge(@checkpoint, attempt.move, attempt.pressed_at))
   } else if routine.jumper.elapsed == 0 and @attempt.take() is some(finished) {
-    @checkpoint = finished.start
+    if leaves_way_on(finished.start, finished.move) { @checkpoint = finished.start }
     @note_start(routine)
   }
 }

@@ -1,17 +1,12 @@
 // What went wrong with a move that tripped.
-import ./forecast { mark }
+import ./forecast { mark, reach }
 import ./moves { Move }
 import ./ropes { full_turn }
 import ./routine { Routine }
-import ./turners { slowest_pace }
 
 // `late` is how many ticks after the nearest safe moment the key was pressed, if there was one.
 // It's negative if the key was early.
 pub data Verdict { move: Move, late: Int? }
-
-// No safe moment is nearest from further than this. By then the ropes have come all the way round,
-// and have caught a jumper who's between them.
-const reach = full_turn / slowest_pace
 
 // A jumper can wait outside for any time, but the ropes only repeat themselves. This takes whole
 // repeats off a long wait, so that judging it takes no longer than a short one.
