@@ -743,3 +743,33 @@ test "R goes back to before a marked handspring that left no way on" {
   player.wait(1)
   expect player.shows(["Clean exit! That would have banked 110 points."])
 }
+
+test "a hop that jumped no rope gets the verdict for the trip after it, in practice too" {
+  (tick, early) = each((30, 4), (25, 9))
+  var player = tripped_at(45, [(5, "\r"), (tick, " ")])
+  words = ["The blue rope caught you standing.", "Your hop was {early} ticks early."]
+  expect words.all(text => player.shows([text]))
+  player.press("r")
+  player.press_at([(tick, " "), (45, "")])
+  expect player.shows(["PRACTICE"]) and words.all(text => player.shows([text]))
+}
+
+test "the verdict is for the first move after where R goes, even if a later one trips" {
+  var player = tripped_at(45, [(5, "\r"), (30, " "), (42, " ")])
+  expect player.shows(["caught you before you took off.", "Your hop was 4 ticks early."])
+}
+
+test "a second hop or a run in that jumped no rope gets the verdict, and a good hop doesn't" {
+  var player = tripped_at(67, [(5, "\r"), (38, " "), (52, " ")])
+  expect player.shows(["caught you standing.", "Your hop was 5 ticks early."])
+  player = tripped_at(67, [(41, "\r")])
+  expect player.shows(["caught you standing.", "Your run in was 5 ticks early."])
+  player = tripped_at(112, [(0, "\x1b[C"), (50, "\r"), (83, " ")])
+  expect player.shows(["caught you standing."])
+  expect player.screen().lines()[15].trim() == "P pause and help  Q quit"
+}
+
+test "the verdict says so if a key was safe, but left no way on" {
+  var player = after_dead_end_handspring()
+  expect player.shows(["Your handspring left no way on."])
+}
