@@ -1,10 +1,12 @@
 // A player with good timing, and jumpers and turners in any state, for the tests.
+import ./forecast { mark }
 import ./game { Game }
 import ./jumper { Jumper }
 import ./moves { Move, air_ticks }
 import ./ropes { Rope, half_turn }
 import ./routine { Routine }
 import ./turners { Energy, Turners }
+import ./verdict { Verdict }
 
 pub fn wait(edit routine: Routine, ticks: Int) {
   for _ in 0..ticks { routine.tick() }
@@ -140,4 +142,15 @@ pub fn worn_out() -> Game {
   play_until(edit game, 75)
   play_in_time(edit game, List.filled(90, Move.hop))
   game
+}
+
+// Tries the key at every tick from `start` to well after it was pressed.
+pub fn judge_slowly(take start: Routine, move: Move, pressed_at: Int) -> Verdict {
+  var lates = List<Int>()
+  while start.outcome is :playing and start.clock < pressed_at + 150 {
+    if mark(start, move) is not :blank { lates.push(pressed_at - start.clock) }
+    start.tick()
+  }
+
+  Verdict { move, late: lates.min_by(late => (late.abs(), late)).map(late => late) }
 }

@@ -1,11 +1,12 @@
 import ./forecast { mark }
 import ./game { Game }
+import ./helpers { judge_slowly }
 
-// A move that was seen to begin, and the go at that moment.
-data Begun { move: Move, start: Routine }
+// A move that was seen to begin, the tick of its key, and the go as it began.
+data Begun { move: Move, key_tick: Int, start: Routine }
 
 // A game, with all that a watcher would have seen since the go or its practice started.
-type Watched { game: Game, go_start: Routine, begun: List<Begun> = [] }
+type Watched { game: Game, go_start: Routine, begun: List<Begun> = [], key_tick: Int = 0 }
 
 fn Watched.new() -> Watched {
   game = Game.new()
@@ -15,7 +16,9 @@ fn Watched.new() -> Watched {
 fn Watched.look(edit self) {
   routine = @game.routine
   move = routine.jumper.move else return
-  if routine.jumper.elapsed == 0 { @begun.push(Begun { move, start: routine }) }
+  if routine.jumper.elapsed == 0 {
+    @begun.push(Begun { move, key_tick: @key_tick, start: routine })
+  }
 }
 
 fn Watched.is_playing(self) -> Bool { @game.routine.outcome is :playing }
@@ -30,6 +33,7 @@ fn Watched.wait(edit self, ticks: Int) {
 fn Watched.press(edit self, move: Move) {
   was_standing = @game.routine.jumper.move is none
   @game.press(move) catch _ { return }
+  @key_tick = @game.routine.clock
   if was_standing { @look() }
 }
 
@@ -46,7 +50,7 @@ fn is_any_key_ever_safe(take routine: Routine) -> Bool {
   false
 }
 
-// Lets the jumper trip, starts practice, and checks where that is.
+// Lets the jumper trip, and checks the verdict and where practice starts.
 fn Watched.trip_and_practice(edit self) {
   @wait(150)
   if @game.routine.outcome is not :tripped(_) { return }
@@ -55,13 +59,17 @@ fn Watched.trip_and_practice(edit self) {
     begun.start.clock + begun.move.ticks < tripped_at and is_any_key_ever_safe(begun.start)
   })
 
+  (checkpoint, kept) = if latest is some(at) { (@begun[at].start, at + 1) } else { (@go_start, 0) }
+  expect @game.history.verdict
+    == @begun.get(kept).map(first => judge_slowly(checkpoint, first.move, first.key_tick))
+
   @game.practice()
   expect is_any_key_ever_safe(@game.routine)
-  expect @game.routine == if latest is some(at) { @begun[at].start } else { @go_start }
-  @begun.truncate(if latest is some(at) { at + 1 } else { 0 })
+  expect @game.routine == checkpoint
+  @begun.truncate(kept)
 }
 
-test "after a run in at any tick, practice starts where a key will be safe" {
+test "after a run in at any tick, the verdict is right, and a key will be safe in practice" {
   var watched = Watched.new()
   watched.wait(each(0..45))
   watched.press(:run_in)
@@ -69,7 +77,7 @@ test "after a run in at any tick, practice starts where a key will be safe" {
   expect watched.game.is_practice()
 }
 
-test "whatever is pressed, practice starts at the latest finished move that leaves a way on" (
+test "R goes back to the latest move that left a way on, and the verdict is for the next one" (
   side_hops: u8,
   keys: List<(Move, u8)>,
 ) {

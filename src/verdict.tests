@@ -1,5 +1,5 @@
 import ./game { Game }
-import ./helpers { opening, play_until, press_at, worn_out }
+import ./helpers { judge_slowly, opening, play_until, press_at, worn_out }
 
 // Presses the keys, lets the jumper trip, and returns the verdict.
 fn words_after(take game: Game, keys: [(Int, Move)]) -> Text? {
@@ -60,17 +60,6 @@ test "with worn-out turners, no moment is safe for a handspring toward them" {
   }
 
   expect tried > 10
-}
-
-// Tries the key at every tick from `start` to well after it was pressed.
-fn judge_slowly(take start: Routine, move: Move, pressed_at: Int) -> Verdict {
-  var lates = List<Int>()
-  while start.outcome is :playing and start.clock < pressed_at + 150 {
-    if mark(start, move) is not :blank { lates.push(pressed_at - start.clock) }
-    start.tick()
-  }
-
-  Verdict { move, late: lates.min_by(late => (late.abs(), late)).map(late => late) }
 }
 
 test "a long wait outside is judged like a short one" {
