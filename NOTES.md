@@ -27,8 +27,9 @@
 - Outside the ropes, only side hops and the run in are allowed. A handspring or a side hop that would end past the last spot is refused.
 - A key is safe at a tick if, with no other key from now on, pressing it then starts its move or is kept, that move jumps a rope, and nothing trips me before it ends. What follows doesn't matter. A side hop outside the ropes jumps none, so it has no marks.
 - The lanes show now and the next 47 ticks, and look past the move under way and any kept key. The Enter lane is named for what Enter would do now. The passes in them suppose that the pace holds, and never hide a mark. A go that has ended has no marks.
-- A verdict counts from when I pressed the key, even if it was kept, to the nearest tick at which it was safe, had it been my only key since the move before began, or since the go did. A tie counts as early. A trip while standing has no verdict.
-- A trip on a move's last tick is a trip during that move. The move doesn't score or finish, its key wasn't safe, and there's a verdict.
+- The verdict is for the first move that I began after the point that R goes back to, even if it finished. The move that R has under way doesn't count, and if I began no other, there's no verdict.
+- A verdict counts from when I pressed the key, even if it was kept, to the nearest tick at which it was safe, had it been my only key since the move before began, or since the go did. A tie counts as early. If the key was safe, it says "Your handspring left no way on.", naming the move.
+- A trip on a move's last tick is a trip during that move. The move doesn't score or finish, and its key wasn't safe.
 - A finished move leaves a way on if, from its start, some key is safe at some tick. A mark doesn't promise one, even in the middle.
 - Practice goes back to when the latest finished move that leaves a way on began, with that move under way and no key kept, or to the go's start if there's none. A side hop outside the ropes counts as a move, here and for a verdict.
 - R works only after a trip, in a real go or in practice. N leaves practice at once, even during the count, and does what it would have done right after the real trip. N does nothing on the pause screen, or while a real go is being played or counted in.

@@ -34,9 +34,11 @@ A block means that the key is safe then: its move will jump a rope, and nothing 
 
 ## After a trip
 
-If a rope catches you during a move, you're told how far your key was from the nearest safe moment, as in "Your handspring was 4 ticks early.", or that no moment was safe.
+A mark promises only its own move, which can land where no key will save you. So R goes back to the start of your latest finished move that leaves a way on, meaning that some key will be safe, or else to the start of the go.
 
-A mark promises only its own move, which can land where no key will save you. So R goes back to the start of your latest finished move that leaves a way on, meaning that some key will be safe, or else to the start of the go. You play on from there at half speed. A trip in practice gets its verdict, and R goes back again. A clean exit shows its timing in full-speed seconds, and what it would have banked. Nothing in practice counts. N leaves it whenever it isn't paused, for your next go, or for a new game after the third.
+The verdict is for the first move that you began after that one, if there was one, even if it finished. You're told how far your key was from the nearest safe moment, as in "Your handspring was 4 ticks early.", or that no moment was safe. If the key was safe, it's "Your handspring left no way on."
+
+After R, you play on at half speed. A trip in practice gets its verdict, and R goes back again. A clean exit shows its timing in full-speed seconds, and what it would have banked. Nothing in practice counts. N leaves it whenever it isn't paused, for your next go, or for a new game after the third.
 
 ## What's proved
 
@@ -68,7 +70,7 @@ Those proofs rely on these, which are only tested:
 - **That the screen draws those same dots:** all of them from the side, and those level with the jumper from the end. The dots that a rope can touch are compared with those that are drawn, for every pose and stage at one spot. Also that the ropes' dots follow their circle.
 - **That the screen's numbers are true.** Each key's move takes the ticks in its lane, 30 ticks take a second however many keys are pressed, and the timing screen's seconds are a clock's.
 - **The lanes.** In random goes, every mark and every gap is compared with what happens when the key is pressed. Which marks are dots, and drawing them, are tested too. On the screen, each key works up to the last instant that its mark is on the line.
-- **Verdicts,** against trying the key at every tick, and **where practice goes back to,** against trying every key at every tick after each move. Some key is always found to be safe from there. Also that it runs at 15 ticks a second, even after a pause, and that N leaves it for the go that would have followed the trip.
+- **Verdicts,** and which move gets one, against trying the key at every tick, and **where practice goes back to,** against trying every key at every tick after each move. Some key is always found to be safe from there. Also that it runs at 15 ticks a second, even after a pause, and that N leaves it for the go that would have followed the trip.
 - **The ways in and out.** Every spot is tried at the start of a go, over the range of energy that a rest can leave. The way out from the middle is tried after a well-timed hop, facing either way, over the whole range of energy and pace. Both ranges are sampled. Other moves aren't covered: at a slow pace, a marked handspring can land in the middle with the next rope too close to jump.
 - **That the game comes back from Ctrl-Z paused,** and stays just as it was until Enter or P. That's tried on a fake terminal at random moments, and test/suspend.stet does it in the built program, under a shell.
 - **That the count lasts a second and a half,** to the millisecond, changes only the line of advice, and is followed by a whole tick. Also that P, Ctrl-Z and a small terminal pause it, and that N leaves practice during it. A routine that's paused at random moments ends just as it does with no pause.

@@ -4,15 +4,18 @@ import ./moves { Move }
 import ./routine { Routine }
 import ./verdict { Verdict, judge }
 
-// A move that hasn't finished, the tick at which its key was pressed, and the go as it began.
+// A move, the tick at which its key was pressed, and the go as it began.
 data Attempt { move: Move, pressed_at: Int, start: Routine }
 
 pub type History {
   // The go as its latest finished move with a way on began, or at its start if there's none.
   pub readonly checkpoint: Routine,
-  // This is none until a trip catches the jumper during a move.
+  // After a trip, this is for the first move that followed the checkpoint, if one did.
   pub readonly verdict: Verdict? = none,
+  // The move that hasn't finished.
   attempt: Attempt? = none,
+  // The first move after the checkpoint, if it has finished and left no way on.
+  dead_end: Attempt? = none,
   // The tick of the last key that wasn't refused.
   pressed_at: Int,
 }
@@ -23,6 +26,9 @@ pub fn History.new(routine: Routine) -> History {
   history.note_start(routine)
   history
 }
+
+// Whether a move is under way, or a trip has stopped one, even on its last tick.
+pub fn History.is_during_move(self) -> Bool { @attempt is not none }
 
 fn History.note_start(edit self, routine: Routine) {
   if @attempt is none and routine.jumper.move is some(move) {
@@ -39,9 +45,15 @@ pub fn History.note_press(edit self, routine: Routine) {
 // Takes note of the go after a tick. A move that trips on its last tick hasn't finished.
 pub fn History.note_tick(edit self, routine: Routine) {
   if routine.outcome is :tripped(_) {
-    @verdict = @attempt.map(attempt => judge(@checkpoint, attempt.move, attempt.pressed_at))
+    first = @dead_end else @attempt
+    @verdict = first.map(attempt => judge(@checkpoint, attempt.move, attempt.pressed_at))
   } else if routine.jumper.elapsed == 0 and @attempt.take() is some(finished) {
-    if leaves_way_on(finished.start, finished.move) { @checkpoint = finished.start }
+    if leaves_way_on(finished.start, finished.move) {
+      (@checkpoint, @dead_end) = (finished.start, none)
+    } else if @dead_end is none {
+      @dead_end = finished
+    }
+
     @note_start(routine)
   }
 }

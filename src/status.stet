@@ -44,7 +44,7 @@ pub fn draw_scores(edit frame: tui.Frame, row: Int, game: Game, best: Int) {
 // What the jumper was doing when a rope caught them.
 fn caught_while(game: Game) -> Str {
   jumper = game.routine.jumper
-  if game.history.verdict is none { return "standing" }
+  if not game.history.is_during_move() { return "standing" }
   move = jumper.move else return "after you landed"  // It was the move's last tick.
   if move.time_aloft(jumper.elapsed) is some(aloft) {
     return if aloft < air_ticks / 2 { "on the way up" } else { "on the way down" }

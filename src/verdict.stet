@@ -1,11 +1,11 @@
-// What went wrong with a move that tripped.
+// What went wrong with a move that tripped, or left no way on.
 import ./forecast { mark, reach }
 import ./moves { Move }
 import ./ropes { full_turn }
 import ./routine { Routine }
 
 // `late` is how many ticks after the nearest safe moment the key was pressed, if there was one.
-// It's negative if the key was early.
+// It's negative if the key was early, and 0 if it was safe.
 pub data Verdict { move: Move, late: Int? }
 
 // A jumper can wait outside for any time, but the ropes only repeat themselves. This takes whole
@@ -24,7 +24,7 @@ pub fn judge(start: Routine, move: Move, pressed_at: Int) -> Verdict {
     routine.tick()
   }
 
-  for distance in 1..=reach {
+  for distance in 0..=reach {
     // A tie counts as early.
     for late in [-distance, distance] {
       moment = moments.get(wait - late) else continue
@@ -37,6 +37,7 @@ pub fn judge(start: Routine, move: Move, pressed_at: Int) -> Verdict {
 
 pub fn Verdict.in_words(self) -> Text {
   late = @late else return "No moment was safe for that {@move.title}."
+  if late == 0 { return "Your {@move.title} left no way on." }
   side = if late < 0 { "early" } else { "late" }
   "Your {@move.title} was {late.abs().with_noun("tick", "ticks")} {side}."
 }

@@ -41,7 +41,7 @@ test "a handspring toward the turner can be early or late" {
     == "Your handspring was 1 tick late."
 }
 
-test "a trip while standing has no verdict" {
+test "standing still after a good hop has no verdict" {
   var game = opening()
   press_at(edit game, [(83, :hop)])
   play_until(edit game, 200)
@@ -92,6 +92,7 @@ test "whatever trips, the verdict counts to the nearest safe tick since the move
     began = trial.routine
     play_until(edit trial, began.clock + move.ticks - 5)
     if forecast.after_waiting(trial.routine, 5).outcome is not :playing { continue }
+    if not forecast.leaves_way_on(began, move) { continue }
     (game, start) = (trial, began)
     if move is not :run_out and timing % 2 == 1 { break }
     play_until(edit game, began.clock + move.ticks)

@@ -387,14 +387,13 @@ test "a trip during a move shows its verdict, until the next go" {
   expect not player.screen().contains("Your handspring")
 }
 
-test "a trip on a move's last tick has a verdict, and one on the next tick is while standing" {
-  (tick, how) = each((76, "after you landed"), (75, "standing"))
+test "a trip on a move's last tick is during it, and one on the next tick is while standing" {
+  (tick, how, early) = each((76, "after you landed", 3), (75, "standing", 4))
   var player = Player.new()
   player.press_at([(0, "\x1b[C"), (50, "\r"), (tick, " ")])
   player.wait(20)
   expect player.app.game.routine.clock == 90 and player.screen().contains("caught you {how}.")
-  expect player.screen().contains("Your hop was 3 ticks early.") == (tick == 76)
-  expect player.screen().contains("Your ") == (tick == 76)
+  expect player.screen().contains("Your hop was {early} ticks early.")
 }
 
 fn Player.shows(edit self, texts: [Str]) -> Bool {
