@@ -32,22 +32,35 @@ fn Player.wait_ms(edit self, ms: Int) {
   }
 }
 
-// Expects the whole count from now, over `stood`, which is the screen from before the pause, and
-// then just that screen. `keys` are pressed at the first and the last instant of each number.
-fn Player.expect_count(edit self, stood: Str, keys: Str = "") {
+// Expects the whole count from now, over `stood`, which is the screen from before the pause. `keys`
+// are pressed at the first and the last instant of each number, which has `then` after it.
+fn Player.expect_numbers(edit self, stood: Str, keys: Str, then: Str) {
   game = copy @app.game
   label = if game.is_practice() { " PRACTICE  " } else { " " }
   for number in [3, 2, 1] {
     var expected = stood.lines().map(line => Text(line))
-    expected[14] = "{label}Ready in {number}"
+    expected[14] = "{label}Ready in {number}{then}"
     for time in [499ms, 1ms] {
       @press(keys)
       expect @screen().lines().join("\n") == expected.join("\n") and @app.game == game
       @session.advance(time)
     }
   }
+}
 
+// Expects a count that holds no key, and then just the screen from before the pause.
+fn Player.expect_count(edit self, stood: Str, keys: Str = "") {
+  game = copy @app.game
+  @expect_numbers(stood, keys, then: "")
   expect @screen() == stood and @app.game == game
+}
+
+// Expects a count that names `move`, and then just the game that its key would have made.
+fn Player.expect_held(edit self, stood: Str, move: Move, keys: Str = "") {
+  var expected = copy @app.game
+  expected.press(move)
+  @expect_numbers(stood, keys, then: ", then {move.title}")
+  expect not @shows(["Ready in"]) and @app.game == expected
 }
 
 // Presses each key at the right moment for its move, and waits for the move to end.
@@ -771,4 +784,86 @@ test "a second hop or a run in that jumped no rope gets the verdict, and a good 
 test "the verdict says so if a key was safe, but left no way on" {
   var player = after_dead_end_handspring()
   expect player.shows(["Your handspring left no way on."])
+}
+
+test "a key on its mark is held through the count, and the later of two counts" {
+  (keys, move, ends, points) =
+    each((" ", Move.hop, 120, 15), (" \r", Move.hop, 120, 15), (" t", Move.turn, 127, 40))
+
+  var player = after_opening()
+  stood = player.pause_at(106)
+  player.press(keys)
+  expect player.shows(["Ready in 3, then {move.title}"])
+  player.expect_held(stood, move)
+  expect player.app.game.routine.clock == 106 and player.app.game.routine.jumper.move == move
+  expect player.ticks_in(33) == 0 and player.ticks_in(1) == 1
+  player.press_at([(ends - 1, "")])
+  expect player.shows(["at stake 10 "])
+  player.wait(1)
+  expect player.shows(["at stake {points} "]) and player.app.game.routine.jumper.move is none
+}
+
+test "a key that's pressed at the last instant of the count is held too" {
+  var player = after_opening()
+  _ = player.pause_at(110)
+  player.wait_ms(1499)
+  player.press(" ")
+  expect player.shows(["Ready in 1, then hop"])
+  player.wait_ms(1)
+  player.wait(Move.hop.ticks)
+  expect player.app.game.routine.outcome is :playing and player.shows(["at stake 15 "])
+}
+
+test "a held key survives another pause, and N or R in a real go, and acts only once" {
+  var player = after_opening()
+  stood = player.pause_at(106)
+  player.press(" ")
+  player.wait_ms(700)
+  if each(false, true) { player.session.resize((79, 24)) } else { player.press("p") }
+  player.wait(60)
+  player.session.resize((80, 24))
+  player.press("t\r")
+  player.expect_held(stood, :hop, keys: "nr")
+  player.expect_count(player.pause_at(128))
+}
+
+test "the Enter that resumes is never held, but a second one is" {
+  var player = Player.new()
+  player.press_at([(5, "\r"), (38, " "), (61, " ")])
+  stood = player.pause_at(83)
+  expect player.is_marked(0)
+  if each(false, true) {
+    player.press("\r")
+    expect player.shows(["Ready in 3, then run out"])
+    player.expect_held(stood, :run_out)
+    player.wait(25)
+    expect player.app.game.routine.clock == 108 and player.shows(["Clean exit! 15 points banked."])
+  } else {
+    player.expect_count(stood)
+    player.wait(25)
+    expect player.app.game.routine.clock == 90 and player.shows(["caught you standing"])
+  }
+}
+
+test "a held key replaces one that was kept before the pause" {
+  var player = Player.new()
+  player.press_at([(0, "\x1b[C"), (50, "\r"), (72, " ")])
+  player.expect_held(player.pause_at(73), :turn, keys: "t")
+  player.wait(23)
+  expect player.app.game.routine.clock == 96 and player.shows(["at stake 30 "])
+}
+
+test "a key is held in practice too, and leaving practice drops it" {
+  var player = after_early_handspring(), expected = copy player.app
+  expected.carry_on()
+  player.press("r")
+  stood = player.pause_at(106)
+  player.press("h")
+  expect player.shows(["PRACTICE  Ready in 3, then handspring"])
+  if each(false, true) {
+    player.press("n")
+    expect player.app == expected
+  } else {
+    player.expect_held(stood, :handspring)
+  }
 }
