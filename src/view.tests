@@ -867,3 +867,39 @@ test "a key is held in practice too, and leaving practice drops it" {
     player.expect_held(stood, :handspring)
   }
 }
+
+// A lane's key, or P twice, and how long after the one before it's pressed.
+data CountKey { choice: u8, delay: u8 }
+type CountKeys = List<CountKey> where it.size <= 5
+
+test "wherever the pause is, the last key on its mark does what it would have with no pause" (
+  moment: u8,
+  keys: CountKeys,
+) {
+  set_time_limit(120s)
+  var game = helpers.opening()
+  tick = 50 + Int(moment) * 7 % 150
+  route = [(83, Move.hop), (106, Move.handspring), (152, Move.hop), (175, Move.run_out)]
+  helpers.press_at(edit game, route.filter(key => key.0 < tick))
+  helpers.play_until(edit game, tick)
+  var player = Player { app: App { game, phase: :playing } }, unpaused = Player { app: player.app }
+  var marked_lane: Int? = none
+  _ = player.pause_at(tick)
+  for key in keys {
+    player.session.advance(1ms * Int(key.delay))
+    lane = Int(key.choice) % 7
+    if lane < 6 and player.is_marked(lane) { marked_lane = lane }
+    player.press(lane_keys.get(lane) else "pp")
+  }
+
+  while player.shows(["Ready in"]) { player.session.advance(50ms) }
+  if marked_lane is some(lane) { unpaused.press(lane_keys[lane]) }
+  expect player.app == unpaused.app
+
+  // Nothing trips the jumper before that key's move ends.
+  move = lane_moves[marked_lane else return]
+  jumper = game.routine.jumper
+  player.wait((jumper.move?.ticks else 0) - jumper.elapsed + move.ticks)
+  expect player.app.game.routine.outcome is not :tripped(_)
+  expect player.app.game.routine.steps.last()?.move == move
+}
