@@ -1,8 +1,5 @@
 # Notes
 
-## Open questions
-- Does rule 9 cover a key that's pressed during the count? A mark can be on the line then, but the move keys do nothing, so I can press one and still be caught standing afterward. I took it not to: that key has no move, and the mark stays on the line for a whole tick after the count.
-
 ## Rules that must always hold
 1. I only trip when a rope that I can see is touching my body, and a rope never goes through me.
 2. The turners change pace gradually, and only from jumps that I've already made or because they're tired.
@@ -12,7 +9,7 @@
 6. At the start of every go, every spot has a way in and out. The middle has a way out however tired the turners get.
 7. After Ctrl-Z, the ropes don't move again until I press a key to resume.
 8. From an on-time jump until I jump early or late, the pace changes only when the turners are too tired to keep it up.
-9. A key pressed with its mark on the line never trips me before its move ends, unless I replace it with another. Every safe moment has its mark.
+9. A key pressed with its mark on the line never trips me before its move ends, during the count too, unless I replace it with another. Every safe moment has its mark.
 10. Nothing that I do in practice changes my bank, my best, which go I'm on, or the energy that the turners bring to the next one.
 11. The count after a pause takes no ticks. The ropes, the turners and my points are the same at its end as when I paused, and it adds nothing to a routine's timing.
 12. Practice always starts where some key will be safe.
@@ -41,5 +38,6 @@
 - Nothing is saved, so the best score lasts until the program quits.
 - Enter or P resumes a paused game from the tick where it stopped, and starts no move. Keys that were typed behind a Ctrl-Z, before the shell came back, are dropped.
 - Resuming has a count from the start of the run in until a trip or a clean exit, whatever paused the game. A run in that's only kept hasn't started. The count is "Ready in 3", 2 and 1, for half a second each, in practice too, and the next tick comes a whole tick after it.
-- During the count, only the line of advice is different, so PRACTICE stays, and so does a notice from before the pause. The move keys do nothing and show no notice, and a key that was kept is still kept. Whatever pauses the game pauses the count, which then starts again from 3.
+- During the count, only the line of advice is different, so PRACTICE stays, and so does a notice from before the pause. A key that was kept is still kept. Whatever pauses the game pauses the count, which then starts again from 3.
+- During the count, a key whose mark is on the line is held, and the count names its move: "Ready in 3, then hop". When the count ends, it acts as if pressed at the tick where I paused. Of two such keys, the later counts. Any other move key does nothing, and shows no notice. Enter is no exception, but the key that resumes is never held. A held key survives another pause, and leaving practice drops it.
 - A terminal smaller than 80 by 24 pauses the game. On a larger one, it's centered and not scaled.

@@ -19,7 +19,7 @@ It needs a terminal of at least 80 by 24, with a font that has braille character
 
 After a trip, R starts practice. N starts the next go, P pauses and shows the rules, and Q quits. Ctrl-Z pauses too, and gives you your shell until you type `fg`. There are 30 ticks in a second.
 
-If you pause once you've begun to run in, and before the go ends, you're counted back in. The game stands still where it stopped, with "Ready in 3", 2 and 1 for half a second each, and the move keys do nothing until that's over.
+If you pause once you've begun to run in, and before the go ends, you're counted back in. The game stands still where it stopped, with "Ready in 3", 2 and 1 for half a second each. If you press a key whose mark is on the line, it's held, as in "Ready in 3, then hop", and acts when the count ends. Of two such keys the later counts, and any other move key does nothing.
 
 Below the two views, each key has a lane. The line is now, and each column to its right is a tick later. The marks slide left, and you press while one is on the line:
 
@@ -54,7 +54,8 @@ These hold for every tick and every key of a game, apart from the gaps that are 
 - **Marks** are never out of date: they come from playing ahead from the go as it is now. A key has a mark just if, played ahead, it isn't refused, nothing trips you, and the last move to finish jumped a rope. A go that has ended has no marks.
 - **Practice** starts only after a trip. Nothing that you do in it changes the bank, which go it is, or the energy that the turners bring to the next go.
 - **Pausing and the count.** While a go that's under way is paused or being counted in, nothing in it changes unless you leave practice: not the ropes, the turners, the points, its clock, a kept key or the notice. Resuming starts the count from 3 just if you're running in or between the ropes, and the go hasn't ended.
-- **A new go** starts with nothing at stake, no notice, no count, a pace of 80 and no jumps remembered. Within a game, the turners keep a third of their tiredness.
+- **A held key.** A move's key is held just if it has a mark, and it has that mark for as long as it waits. It acts only as the count ends, once, and does to the go what it would have done at the pause.
+- **A new go** starts with nothing at stake, no notice, no count, no held key, a pace of 80 and no jumps remembered. Within a game, the turners keep a third of their tiredness.
 - **Clearance.** The circle that the ropes sweep shrinks all the way from the middle to each turner.
 
 Those proofs rely on these, which are only tested:
@@ -74,6 +75,7 @@ Those proofs rely on these, which are only tested:
 - **The ways in and out.** Every spot is tried at the start of a go, over the range of energy that a rest can leave. The way out from the middle is tried after a well-timed hop, facing either way, over the whole range of energy and pace. Both ranges are sampled. Other moves aren't covered: at a slow pace, a marked handspring can land in the middle with the next rope too close to jump.
 - **That the game comes back from Ctrl-Z paused,** and stays just as it was until Enter or P. That's tried on a fake terminal at random moments, and test/suspend.stet does it in the built program, under a shell.
 - **That the count lasts a second and a half,** to the millisecond, changes only the line of advice, and is followed by a whole tick. Also that P, Ctrl-Z and a small terminal pause it, and that N leaves practice during it. A routine that's paused at random moments ends just as it does with no pause.
+- **That a held key survives another pause,** that the count names its move, and that the key that resumes is never held. Random keys during the count, at a random tick, leave the game just as the last one with a mark would have with no pause.
 - The exact pace that an early or late leap calls for, that the turners settle to within 2 of a steady rhythm, how much a pass tires the turners, and their top pace.
 - Where a move lands and which way it then faces, the body's poses, that it's off the ground just during a leap, and that it doesn't shift until a move's first tick.
 - The tables of worth and multipliers, the timing screen, which keys pause, and that N does nothing during a real go. test/run.stet plays a go and starts practice in the built program.

@@ -134,6 +134,18 @@ test "Ctrl-Z or a small terminal at the end of the count pauses it, and Enter gi
   expect screens[9] == screens[0] and app == stood
 }
 
+test "a key that's held during the count survives Ctrl-Z" {
+  run_as_written()
+  var app = playing([:run_in, :turn, :hop], elapsed: 20)
+  var expected = copy app
+  expected.game.press(:turn)
+  Stdin.after(10ms, "p\rt")
+  suspend_at(1s)
+  Stdin.after(3s, "\r")
+  screens = watch(edit app, [3010ms, 4510ms])
+  expect screens[0].contains("Ready in 3, then turn") and app == expected
+}
+
 test "the opening screen is still waiting after Ctrl-Z" {
   run_as_written()
   var app = App.new()

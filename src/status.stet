@@ -1,7 +1,7 @@
 // The words around the playground: the scores, how the turners are doing, and what to do next.
 import extra/tui
 import ./game { Game, goes_in_a_game }
-import ./moves { air_ticks }
+import ./moves { Move, air_ticks }
 import ./picture { Ink }
 import ./turners { Turners, full_energy }
 
@@ -57,8 +57,15 @@ fn caught_while(game: Game) -> Str {
   }
 }
 
-// Says what to do, or how the go ended, in one row. A count takes the place of the advice.
-pub fn draw_headline(edit frame: tui.Frame, row: Int, game: Game, count: Count? = none) {
+// Says what to do, or how the go ended, in one row. A count takes the place of the advice, and
+// names the move whose key is held.
+pub fn draw_headline(
+  edit frame: tui.Frame,
+  row: Int,
+  game: Game,
+  count: Count? = none,
+  held: Move? = none,
+) {
   routine = game.routine
   (headline, style) = match routine.outcome {
     :clean if game.is_practice() => {
@@ -70,7 +77,10 @@ pub fn draw_headline(edit frame: tui.Frame, row: Int, game: Game, count: Count? 
       how = caught_while(game)
       ("The {contact.rope.name} rope caught you {how}.{lost}", Ink.contact.style())
     }
-    :playing if count is some(number) => ("Ready in {number}", bold)
+    :playing if count is some(number) => {
+      then = if held is some(move) { ", then {move.title}" } else { "" }
+      ("Ready in {number}{then}", bold)
+    }
     :playing => {
       advice: Text = if routine.jumper.is_inside and game.is_practice() {
         "Jump every rope, and run out over the blue one."

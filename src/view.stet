@@ -1,5 +1,6 @@
 // What the screen shows, and what each key does.
 import extra/term_ui as ui
+import ./forecast { mark }
 import ./game { Game }
 import ./help
 import ./lanes
@@ -27,11 +28,17 @@ pub data App {
   game: Game,
   best: Int = 0,
   phase: Phase = :paused,
+  // The move whose key was pressed on its mark during the count, and is waiting for that to end.
+  held: Move? = none,
   notice: Text = "",
   notice_ticks_left: Size = 0,
 }
 
-pub fn App.new() -> App { App { game: Game.new() } }
+pub fn App.new() -> App {
+  claim result.is_count_in_order()
+
+  App { game: Game.new() }
+}
 
 // Caps Lock makes no difference.
 fn is_letter_pressed(lower: Char) -> Bool {
@@ -90,11 +97,13 @@ fn App.carry_on(edit self) {
   claim @game.banked == old @game.banked or (old @game.go == 3 and (old @game).has_go_ended())
   claim @best == old @best and not @game.is_practice()
 
-  // Neither a new go nor a new game starts with a notice or a count.
-  claim if (old @game).has_go_ended() { @notice.is_empty() and @phase is :playing }
+  // Neither a new go nor a new game starts with a notice, a count or a held key.
+  claim if (old @game).has_go_ended() {
+    @notice.is_empty() and @phase is :playing and @held is none
+  }
 
   if not @game.has_go_ended() { return }
-  (@notice, @phase) = ("", :playing)
+  (@notice, @phase, @held) = ("", :playing, none)
   if @game.is_over() { @game = Game.new() } else { @game.next_go() }
 }
 
@@ -104,9 +113,29 @@ fn App.resume(edit self) {
   @phase = if is_in_play { :counting(first_count) } else { :playing }
 }
 
+// Takes a move's key during the count.
+fn App.hold(edit self, move: Move) {
+  // A key with a mark replaces any that was held, and one with none does nothing.
+  claim @held == if mark(@game.routine, move) is :blank { old @held } else { move }
+
+  if @game.forecast.mark(move, ahead: 0) is not :blank { @held = move }
+}
+
 fn App.count_down(edit self) {
+  // A held key acts just as the count ends, and does what it would have done at the pause.
+  claim if old @phase is :counting(1) and old @held is some(move) {
+    if (old @game).routine.after_press(move) returns after {
+      identical(@game.routine, after) and @notice == old @notice
+    }
+  } else {
+    identical(self, App { ..old self, phase: @phase })
+  }
+
+  claim @held == if old @phase is :counting(1) { none } else { old @held }
+
   :counting(count) = @phase else return
   @phase = if count > 1 { :counting(count - 1) } else { :playing }
+  if @phase is :playing and @held.take() is some(move) { @press(move) }
 }
 
 fn show_ropes(app: App) {
@@ -114,7 +143,7 @@ fn show_ropes(app: App) {
   ui.canvas((edit frame) => {
     status.draw_scores(edit frame, 0, app.game, app.best)
     scene.draw(edit frame, 1, app.game.routine)
-    status.draw_headline(edit frame, 14, app.game, count)
+    status.draw_headline(edit frame, 14, app.game, count, app.held)
     status.draw_coaching(edit frame, 15, app.game)
     frame.put(55, 15, "P pause and help  Q quit", Ink.faint.style())
     if app.game.routine.outcome is :playing and not app.notice.is_empty() {
@@ -158,6 +187,7 @@ fn play(edit app: App) {
 // The game stands still. Its ticks have no timer here, so the first after the count is a whole one.
 fn count_in(edit app: App) {
   if ui.every("count", count_time) { app.count_down() }
+  if app.phase is :counting(_) and pressed_move(is_jumping: true) is some(move) { app.hold(move) }
   if is_letter_pressed('n') { app.carry_on() }
   if is_letter_pressed('p') { app.phase = :paused }
   show_ropes(app)
@@ -175,18 +205,40 @@ fn wait_to_play(edit app: App) {
     }
   }
 
+  claim if (old app).is_count_in_order() { app.is_count_in_order() }
+
   if ui.is_pressed(:enter) or is_letter_pressed('p') { app.resume() }
   help.show()
+}
+
+// Whether any count is for a jumper who's in, and any held key has a mark and a count to wait for.
+spec fn App.is_count_in_order(self) -> Bool {
+  routine = @game.routine
+  move = @held else return @phase is not :counting(_) or routine.is_jumping()
+  @phase is not :playing and routine.is_jumping() and mark(routine, move) is not :blank
 }
 
 // This runs again after every key or timer, so change the state only inside a handler, or in a way
 // that's safe to repeat.
 pub fn show(edit app: App) {
-  // Until play goes on, the game is just as it was paused, unless the jumper leaves practice.
+  // Until play goes on, the game is just as it was paused, unless the jumper leaves practice. A
+  // held key acts as the count ends, but even that moves no rope, scores nothing and takes no tick.
   claim if old app.phase is not :playing
       and (not (old app.game).has_go_ended() or app.game.is_practice()) {
-    identical(app, App { ..old app, phase: app.phase })
+    (before, after) = (old app.game.routine, app.game.routine)
+    if old app.phase is :counting(1) and old app.held is not none and app.held is none {
+      after.turners == before.turners
+        and after.steps == before.steps
+        and after.clock == before.clock
+        and app.game.banked == old app.game.banked
+        and app.best == old app.best
+    } else {
+      identical(app, App { ..old app, phase: app.phase, held: app.held })
+    }
   }
+
+  // A held key has its mark for as long as it waits, and is never left over once play goes on.
+  claim if (old app).is_count_in_order() { app.is_count_in_order() }
 
   if is_letter_pressed('q') { ui.quit() }
 

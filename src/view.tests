@@ -504,7 +504,7 @@ test "a jumper who resumes is counted in, and play then goes on from the same ti
   expect player.ticks_in(1) == 1 and player.shows(["The orange rope caught you standing."])
 }
 
-test "the move keys do nothing during the count, which adds nothing to the routine's timing" {
+test "keys with no mark do nothing during the count, which adds nothing to the routine's timing" {
   var player = after_opening(), unpaused = after_opening()
   stood = player.pause_at(97)
   player.expect_count(stood, keys: each("\r h", "\x1b[D\x1b[Ctr"))
@@ -520,7 +520,7 @@ test "the move keys do nothing during the count, which adds nothing to the routi
   expect player.screen() == unpaused.screen()
 }
 
-test "a doubled Enter doesn't run the jumper out" {
+test "a doubled Enter doesn't run the jumper out if it has no mark" {
   var player = after_opening()
   player.wait(14)
   stood = player.screen()
@@ -546,7 +546,7 @@ test "a key that was kept before the pause starts its move after the count" {
 test "a mark that's on the line during the count is good for a whole tick after it" {
   var player = after_opening()
   stood = player.pause_at(110)
-  player.expect_count(stood, keys: " ")
+  player.expect_count(stood)
   expect player.is_marked(1) and player.ticks_in(33) == 0
   player.press(" ")
   player.wait(Move.hop.ticks)
@@ -664,7 +664,8 @@ test "however a routine is paused and resumed, it ends as it would have with no 
       stood = player.pause_at(min(player.app.game.routine.clock + Int(moment) / 8, tick - 1))
       player.wait(Int(choice) / 6)
       player.press("pp")
-      player.expect_count(stood, keys: lane_keys[choice % 6])
+      lane = choice % 6
+      player.expect_count(stood, keys: if player.is_marked(lane) { "" } else { lane_keys[lane] })
     }
 
     player.press_at([(tick, key)])
@@ -812,6 +813,16 @@ test "a key that's pressed at the last instant of the count is held too" {
   player.wait_ms(1)
   player.wait(Move.hop.ticks)
   expect player.app.game.routine.outcome is :playing and player.shows(["at stake 15 "])
+}
+
+test "a key that arrives together with the end of the count isn't lost" {
+  var player = after_opening()
+  _ = player.pause_at(110)
+  player.wait_ms(1499)
+  player.session.advance(each(1ms, 5ms))
+  player.press(" ")
+  expect player.app.game.routine.clock == 110 and player.app.game.routine.jumper.move == :hop
+  expect player.app.held is none
 }
 
 test "a held key survives another pause, and N or R in a real go, and acts only once" {
