@@ -23,19 +23,26 @@ fn trend(turners: Turners) -> Str {
   if change > 1 { "↑" } else if change < -1 { "↓" } else { " " }
 }
 
+data Scores { go: Int, at_stake: Int, banked: Int, best: Int }
+
 // Fills one row.
 pub fn draw_scores(edit frame: tui.Frame, row: Int, game: Game, best: Int) {
   routine = game.routine
   at_stake = if routine.outcome is :playing { routine.points() } else { 0 }
-  frame.put(0, row, " ", plain)
-  append_figure(edit frame, "go", "{game.go}/{goes_in_a_game}")
-  append_figure(edit frame, "at stake", "{at_stake}")
-  append_figure(edit frame, "banked", "{game.banked}")
-  append_figure(edit frame, "best", "{best}")
+  scores = Scores { go: game.go, at_stake, banked: game.banked, best }
+  draw_top_row(edit frame, row, scores, routine.turners)
+}
 
-  bars = (routine.turners.energy * 10).ceil_div(full_energy)
+fn draw_top_row(edit frame: tui.Frame, row: Int, scores: Scores, turners: Turners) {
+  frame.put(0, row, " ", plain)
+  append_figure(edit frame, "go", "{scores.go}/{goes_in_a_game}")
+  append_figure(edit frame, "at stake", "{scores.at_stake}")
+  append_figure(edit frame, "banked", "{scores.banked}")
+  append_figure(edit frame, "best", "{scores.best}")
+
+  bars = (turners.energy * 10).ceil_div(full_energy)
   frame.put(51, row, "", plain)
-  append_figure(edit frame, "pace", "{routine.turners.pace}{trend(routine.turners)}".pad_end(4))
+  append_figure(edit frame, "pace", "{turners.pace}{trend(turners)}".pad_end(4))
   frame.put(62, row, "energy ", plain)
   frame.append("█".repeat(bars), if bars > 3 { Ink.turner.style() } else { Ink.contact.style() })
   frame.append("░".repeat(10 - bars), Ink.faint.style())
