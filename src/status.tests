@@ -18,3 +18,21 @@ test "three long scores are shown whole" {
   for name in ["at stake", "banked", "best"] { expect row.contains("{name} {score} ") }
   expect row.contains("pace {pace} ") and row.ends_with("energy ██████████")
 }
+
+test "nothing in the top row hides anything else, for scores of every length up to seven digits" {
+  (energy, pace, bar) =
+    each((1000, 107, "██████████"), (500, 80, "█████░░░░░"), (0, 63, "░░░░░░░░░░"))
+  var turners = settled_turners(energy, pace)
+  (gap, arrow) = each((10, "↑"), (40, "↓"))
+  for _ in 0..3 { turners.watch_jump(gap, late: -1) }
+  numbers = [1, 12, 123, 1234, 12_345, 123_456, 1_234_567]
+  for at_stake in numbers {
+    for banked in numbers {
+      for best in numbers {
+        row = top_row(Scores { go: 2, at_stake, banked, best }, turners)
+        expect row.words().list().join(" ")
+          == "go 2/3 at stake {at_stake} banked {banked} best {best} pace {pace}{arrow} energy {bar}"
+      }
+    }
+  }
+}
