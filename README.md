@@ -7,6 +7,8 @@ A game of double Dutch for the terminal. Run into two ropes that turn opposite w
 
 It needs a terminal of at least 80 by 24, with a font that has braille characters. It reads and writes no files.
 
+The top row has room for three scores of up to seven digits each, with the pace and the energy. Longer ones can push the end of the energy bar off the screen.
+
 ## Playing
 
 | Key | Move | Ticks | Points |
@@ -69,7 +71,7 @@ Those proofs rely on these, which are only tested:
 
 - **That a rope never goes through the body,** which needs the stages of both to be small enough. On every tick of every move, from every spot and at three energies, a rope is put where the skeleton crosses the ropes' circle, and swung past where it rests on it. Each has to trip.
 - **That the screen draws those same dots:** all of them from the side, and those level with the jumper from the end. The dots that a rope can touch are compared with those that are drawn, for every pose and stage at one spot. Also that the ropes' dots follow their circle.
-- **That the screen's numbers are true.** Each key's move takes the ticks in its lane, 30 ticks take a second however many keys are pressed, and the timing screen's seconds are a clock's.
+- **That the screen's numbers are true.** Each key's move takes the ticks in its lane, 30 ticks take a second however many keys are pressed, and the timing screen's seconds are a clock's. The top row is read back for every mix of scores from one to seven digits.
 - **The lanes.** In random goes, every mark and every gap is compared with what happens when the key is pressed. Which marks are dots, and drawing them, are tested too. On the screen, each key works up to the last instant that its mark is on the line.
 - **Verdicts,** and which move gets one, against trying the key at every tick, and **where practice goes back to,** against trying every key at every tick after each move. Some key is always found to be safe from there. Also that it runs at 15 ticks a second, even after a pause, and that N leaves it for the go that would have followed the trip.
 - **The ways in and out.** Every spot is tried at the start of a go, over the range of energy that a rest can leave. The way out from the middle is tried after a well-timed hop, facing either way, over the whole range of energy and pace. Both ranges are sampled. Other moves aren't covered: at a slow pace, a marked handspring can land in the middle with the next rope too close to jump.

@@ -13,9 +13,12 @@ const plain = tui.Style {}
 const bold = tui.Style { bold: true }
 const good = tui.Style { color: :green, bold: true }
 
-fn append_figure(edit frame: tui.Frame, name: Str, value: Str) {
+// Where the pace is in the top row, unless the scores need the room.
+const pace_column = 51
+
+fn append_figure(edit frame: tui.Frame, name: Str, value: Str, gap: Str) {
   frame.append("{name} ", plain)
-  frame.append("{value}  ", bold)
+  frame.append("{value}{gap}", bold)
 }
 
 fn trend(turners: Turners) -> Str {
@@ -33,17 +36,25 @@ pub fn draw_scores(edit frame: tui.Frame, row: Int, game: Game, best: Int) {
   draw_top_row(edit frame, row, scores, routine.turners)
 }
 
+// Long scores close up the gaps, and then push the rest along. Three of seven digits just fit.
 fn draw_top_row(edit frame: tui.Frame, row: Int, scores: Scores, turners: Turners) {
+  figures = [
+    ("go", "{scores.go}/{goes_in_a_game}"),
+    ("at stake", "{scores.at_stake}"),
+    ("banked", "{scores.banked}"),
+    ("best", "{scores.best}"),
+  ]
+
+  // This is where they end if each has one space after it.
+  tight_end = 1 + figures.sum(((name, value)) => "{name} {value} ".size)
+  gap: Str = if tight_end + figures.size - 1 <= pace_column { "  " } else { " " }
   frame.put(0, row, " ", plain)
-  append_figure(edit frame, "go", "{scores.go}/{goes_in_a_game}")
-  append_figure(edit frame, "at stake", "{scores.at_stake}")
-  append_figure(edit frame, "banked", "{scores.banked}")
-  append_figure(edit frame, "best", "{scores.best}")
+  for (name, value) in figures { append_figure(edit frame, name, value, gap) }
 
   bars = (turners.energy * 10).ceil_div(full_energy)
-  frame.put(51, row, "", plain)
-  append_figure(edit frame, "pace", "{turners.pace}{trend(turners)}".pad_end(4))
-  frame.put(62, row, "energy ", plain)
+  frame.put(max(pace_column, tight_end), row, "", plain)
+  append_figure(edit frame, "pace", "{turners.pace}{trend(turners)}".pad_end(4), gap)
+  frame.append("energy ", plain)
   frame.append("█".repeat(bars), if bars > 3 { Ink.turner.style() } else { Ink.contact.style() })
   frame.append("░".repeat(10 - bars), Ink.faint.style())
 }

@@ -36,3 +36,11 @@ test "nothing in the top row hides anything else, for scores of every length up 
     }
   }
 }
+
+test "the gaps close only when the scores need the room" {
+  scores = Scores { go: 1, at_stake: 12_345, banked: 12_345, best: 123_456 }
+  expect top_row(scores, Turners.new())
+    == " go 1/3  at stake 12345  banked 12345  best 123456 pace 80    energy ██████████"
+  expect top_row(Scores { ..scores, banked: 123_456 }, Turners.new())
+    == " go 1/3 at stake 12345 banked 123456 best 123456   pace 80   energy ██████████"
+}
