@@ -77,9 +77,11 @@ test "after a run in at any tick, the verdict is right, and a key will be safe i
   expect watched.game.is_practice()
 }
 
+type Keys = List<(Move, u8)> where it.size <= 10
+
 test "R goes back to the latest move that left a way on, and the verdict is for the next one" (
   side_hops: u8,
-  keys: List<(Move, u8)>,
+  keys: Keys,
 ) {
   set_time_limit(120s)
   var watched = Watched.new()
@@ -88,7 +90,7 @@ test "R goes back to the latest move that left a way on, and the verdict is for 
     watched.wait(Move.hop_left.ticks)
   }
 
-  for (key, choice) in [(Move.run_in, side_hops)] + keys.first_items(10) {
+  for (key, choice) in [(Move.run_in, side_hops)] + keys {
     // Half of the keys wait for a mark, and the rest are hurried, so that they may jump no rope.
     move: Move = if watched.game.routine.is_jumping() { key } else { :run_in }
     marks = List
