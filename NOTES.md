@@ -8,7 +8,7 @@
 5. There's never more room near a turner than there is nearer the middle.
 6. At the start of every go, every spot has a way in and out. The middle has a way out however tired the turners get.
 7. After Ctrl-Z, the ropes don't move again until I press a key to resume.
-8. From an on-time jump until I jump early or late, the pace changes only when the turners are too tired to keep it up.
+8. From the start of a go, or from an on-time jump, until I jump early or late, the pace changes only when the turners are too tired to keep it up.
 9. A key pressed with its mark on the line never trips me before its move ends, during the count too, unless I replace it with another. Every safe moment has its mark.
 10. Nothing that I do in practice changes my bank, my best, which go I'm on, or the energy that the turners bring to the next one.
 11. The count after a pause takes no ticks. The ropes, the turners and my points are the same at its end as when I paused, and it adds nothing to a routine's timing.

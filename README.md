@@ -82,6 +82,6 @@ Those proofs rely on these, which are only tested:
 - Where a move lands and which way it then faces, the body's poses, that it's off the ground just during a leap, and that it doesn't shift until a move's first tick.
 - The tables of worth and multipliers, the timing screen, which keys pause, and that N does nothing during a real go. test/run.stet plays a go and starts practice in the built program.
 
-That a key doesn't make the ropes stutter was measured by hand. Working out the marks again takes about 14 ms of a tick's 33.
+That a key doesn't make the ropes stutter was measured by hand. Working out the marks again takes about 14 ms of a tick's 33, and finding whether a finished move leaves a way on takes about 6.
 
 That every dot falls inside its picture is checked at run time, and tested for every move from every spot and for the ropes at every angle. The proofs cover calls that return, and don't rule out a panic.

@@ -17,7 +17,7 @@ const rules = """
   Each key has a lane, whose marks slide left to a line:  │  ▆▆▆▆●▆▆▆▆▆ ┃
   Press while a mark is on the line, and that move is safe. The dot is on time.
   If a move trips, you're told how early or late it was. After any trip, R goes
-  back a move to practice at half speed. That banks nothing, and N leaves it.
+  back to practice at half speed. That banks nothing, and N leaves it.
 
   The turners follow your feet. Jump early to hurry them, or late to slow them.
   A handspring fits best at a pace of 90. As they tire, they slow down and leave
