@@ -1,4 +1,4 @@
-import ./helpers { enter_at, is_time_for, opening, perform_in_time, play_until, press_at }
+import ./helpers { enter_at, opening, perform_in_time, play_until, press_at, tick_for }
 
 fn Game.play(edit self, moves: [Move]) { helpers.play_in_time(edit self, moves) }
 
@@ -9,7 +9,7 @@ fn Game.stand(edit self) {
 test "points are banked once, on the last tick of a clean exit" {
   var game = Game.new()
   game.play([:run_in, :hop, :turn])
-  while not is_time_for(game.routine, :run_out) { game.tick() }
+  play_until(edit game, tick_for(game.routine, :run_out))
   game.press(:run_out)
   for _ in 1..Move.run_out.ticks { game.tick() }
   expect game.routine.points() == 40 and game.banked == 0

@@ -20,7 +20,7 @@ pub fn perform(edit routine: Routine, move: Move) {
 
 // Whether starting `move` now would put its first leap `late` ticks after a pass, or later. The
 // way in is over the orange rope, and the way out over the blue one.
-pub fn is_time_for(routine: Routine, move: Move, late: Int = 0) -> Bool {
+fn is_time_for(routine: Routine, move: Move, late: Int = 0) -> Bool {
   pace = routine.turners.pace
   angle = routine.turners.swing().angle
   lead = (move.takeoff + air_ticks / 2 - late) * pace
@@ -32,9 +32,21 @@ pub fn is_time_for(routine: Routine, move: Move, late: Int = 0) -> Bool {
   routine.turners.angle_to_pass() <= lead
 }
 
-// Waits for the moment for a move, and does it.
-pub fn perform_in_time(edit routine: Routine, move: Move, late: Int = 0) {
+// The next tick at which it's time for `move`, or the one at which the go ends before that.
+pub fn tick_for(take routine: Routine, move: Move, late: Int = 0) -> Int {
   while routine.outcome is :playing and not is_time_for(routine, move, late) { routine.tick() }
+  routine.clock
+}
+
+// Waits for the moment for a move, which has to come before the go ends.
+pub fn wait_for(edit routine: Routine, move: Move, late: Int = 0) {
+  wait(edit routine, tick_for(routine, move, late) - routine.clock)
+  expect routine.outcome is :playing
+}
+
+// Waits for the moment for a move, and does it, unless a trip comes first.
+pub fn perform_in_time(edit routine: Routine, move: Move, late: Int = 0) {
+  wait(edit routine, tick_for(routine, move, late) - routine.clock)
   perform(edit routine, move)
 }
 
@@ -130,7 +142,7 @@ pub fn opening() -> Game {
 // Waits for the moment for each move, and does it.
 pub fn play_in_time(edit game: Game, moves: [Move]) {
   for move in moves {
-    while game.routine.outcome is :playing and not is_time_for(game.routine, move) { game.tick() }
+    play_until(edit game, tick_for(game.routine, move))
     game.press(move)
     for _ in 0..move.ticks { game.tick() }
   }

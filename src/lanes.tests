@@ -65,7 +65,8 @@ test "a mark is drawn over a pass" {
   helpers.play_in_time(edit game, [:run_in])
   var covered = 0
   for _ in 0..12 {
-    while not helpers.is_time_for(game.routine, :hop, late: -3) { game.tick() }
+    play_until(edit game, helpers.tick_for(game.routine, :hop, late: -3))
+    expect game.routine.outcome is :playing
     game.press(:hop)
     for (ahead, _) in passes(game.routine.turners) {
       if game.forecast.mark(:turn, ahead) is :blank { continue }

@@ -77,10 +77,9 @@ fn watch(edit app: App, times: [Duration]) -> List<Text> {
 fn playing(moves: [Move], elapsed: Int) -> App {
   var game = Game.new()
   for move in moves {
-    while game.routine.jumper.move is not none or not helpers.is_time_for(game.routine, move) {
-      game.tick()
-    }
-
+    while game.routine.jumper.move is not none { game.tick() }
+    helpers.play_until(edit game, helpers.tick_for(game.routine, move))
+    expect game.routine.outcome is :playing
     game.press(move)
   }
 

@@ -1,4 +1,4 @@
-import ./helpers { enter_at, is_time_for, leave, perform, perform_in_time, turned_to, wait }
+import ./helpers { enter_at, leave, perform, perform_in_time, turned_to, wait, wait_for }
 import ./jumper { Refusal }
 import ./turners { fastest_pace, full_energy, slowest_pace }
 
@@ -63,8 +63,7 @@ test "running in or out over the wrong rope meets it on the way" {
   move = each(Move.run_in, Move.run_out)
   var routine = if move is :run_in { fresh() } else { inside_at(0) }
   if move is :run_out { perform_in_time(edit routine, :hop) }
-  while not is_time_for(routine, move, late: 22) { routine.tick() }
-  expect routine.outcome is :playing
+  wait_for(edit routine, move, late: 22)
   perform(edit routine, move)
   expect routine.outcome is :tripped(_)
 }
@@ -83,7 +82,7 @@ test "no step of a sweep moves a rope by more than one dot" {
 
 test "a key near the end of a move waits for it, and an earlier one is refused" {
   var routine = inside_at(0)
-  while not is_time_for(routine, :hop) { routine.tick() }
+  wait_for(edit routine, :hop)
   routine.press(:hop)
   wait(edit routine, Move.hop.ticks - early_key_ticks - 1)
   expect routine.press(:turn) fails :busy
@@ -233,7 +232,7 @@ test "a run in that's on time doesn't hurry the turners" {
 test "the turners settle to within 2 of a steady jumper's rhythm" {
   (period, slowest, fastest) = each((21, 84, 87), (22, 81, 83), (23, 77, 79), (24, 74, 77))
   var routine = inside_at(0)
-  while not is_time_for(routine, :hop) { routine.tick() }
+  wait_for(edit routine, :hop)
   for _ in 0..30 {
     routine.press(:hop)
     wait(edit routine, period)
@@ -277,7 +276,7 @@ test "a routine records each move between the ropes, with its timing and points"
 test "a step has the tick at which its move started, and the pace at which it ended" {
   var routine = fresh()
   for move in [Move.run_in, Move.hop, Move.turn] {
-    while not is_time_for(routine, move, late: -3) { routine.tick() }
+    wait_for(edit routine, move, late: -3)
     started = routine.clock
     perform(edit routine, move)
     step = routine.steps.last() else panic("it wasn't recorded")

@@ -67,7 +67,7 @@ test "every dot that could cause a trip is on the screen" {
 test "between the turners, the side view has the ropes' dots and the body's, and no others" {
   var routine = Routine.new(Turners.new(each(700, 1000)))
   enter_at(edit routine, each(-3, 1))
-  while not helpers.is_time_for(routine, :handspring, late: 3) { routine.tick() }
+  helpers.wait_for(edit routine, :handspring, late: 3)
   routine.press(:handspring)
   for _ in 0..12 {
     helpers.wait(edit routine, 5)

@@ -83,11 +83,7 @@ test "whatever trips, the verdict counts to the nearest safe tick since the move
   safe_moves = List.filled(side_hops % 4, (Move.hop_left, u8(0))) + [(Move.run_in, side_hops)]
   for (move, timing) in safe_moves + timings.first_items(4) {
     var trial = copy game
-    while trial.routine.outcome is :playing
-        and not helpers.is_time_for(trial.routine, move, Int(timing) % 7 - 3) {
-      trial.tick()
-    }
-
+    play_until(edit trial, helpers.tick_for(trial.routine, move, late: Int(timing) % 7 - 3))
     trial.press(move) catch _ { continue }
     began = trial.routine
     play_until(edit trial, began.clock + move.ticks - 5)

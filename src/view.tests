@@ -63,14 +63,16 @@ fn Player.expect_held(edit self, stood: Str, move: Move, keys: Str = "") {
   expect not @shows(["Ready in"]) and @app.game == expected
 }
 
+// Waits for the moment for a move, which has to come before the go ends.
+fn Player.wait_for(edit self, move: Move, late: Int = 0) {
+  @wait(helpers.tick_for(@app.game.routine, move, late) - @app.game.routine.clock)
+  expect @app.game.routine.outcome is :playing
+}
+
 // Presses each key at the right moment for its move, and waits for the move to end.
 fn Player.play(edit self, steps: [(Str, Move)]) {
   for (key, move) in steps {
-    while @app.game.routine.outcome is :playing
-        and not helpers.is_time_for(@app.game.routine, move) {
-      @wait(1)
-    }
-
+    @wait_for(move)
     @press(key)
     @wait(move.ticks)
   }
@@ -149,7 +151,7 @@ test "each move takes the ticks that its lane states, before it starts and while
 
   var player = Player.new()
   if move is not :run_in { player.play([("\r", :run_in)]) }
-  while not helpers.is_time_for(player.app.game.routine, move) { player.wait(1) }
+  player.wait_for(move)
   stated = player.stated_ticks(label)
   player.press(key)
   for _ in 0..stated {
@@ -169,7 +171,8 @@ test "the timing screen's seconds are those of a clock" {
     ("t", Move.turn),
     ("\r", Move.run_out),
   ] {
-    while not helpers.is_time_for(player.app.game.routine, move) {
+    tick = helpers.tick_for(player.app.game.routine, move)
+    while player.app.game.routine.clock < tick {
       player.wait_ms(1)
       if move is not :run_in { ms += 1 }
     }
@@ -186,7 +189,7 @@ test "the timing screen's seconds are those of a clock" {
 
 test "Enter in the last ticks of the run in starts the run out" {
   var player = Player.new()
-  while not helpers.is_time_for(player.app.game.routine, :run_in, late: 3) { player.wait(1) }
+  player.wait_for(:run_in, late: 3)
   player.press("\r")
   player.wait(Move.run_in.ticks - 1)
   player.press("\r")
@@ -198,7 +201,7 @@ test "Enter in the last ticks of the run in starts the run out" {
 fn land_by_turner(keys: Str) -> Player {
   var player = Player.new()
   player.play([("\x1b[C", :hop_right), ("\x1b[C", :hop_right), ("\r", :run_in)])
-  while not helpers.is_time_for(player.app.game.routine, :hop_right) { player.wait(1) }
+  player.wait_for(:hop_right)
   player.press("\x1b[C")
   player.wait(Move.hop_right.ticks - 2)
   player.press(keys)
@@ -310,7 +313,7 @@ test "the top row shows the turners' pace, its trend and their energy, and what'
   var player = Player.new()
   player.play([("\r", :run_in)])
   for _ in 0..2 {
-    while not helpers.is_time_for(player.app.game.routine, :hop, late) { player.wait(1) }
+    player.wait_for(:hop, late)
     player.press(" ")
     player.wait(Move.hop.ticks)
   }
