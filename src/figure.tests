@@ -3,9 +3,7 @@ import ./helpers
 // Starts `move` in the middle of the ropes, or just outside them.
 fn starting(move: Move) -> Jumper {
   var jumper = Jumper.new()
-  jumper.start(:run_in)
-  if move is :run_in { return jumper }
-  while jumper.tick() is none {}
+  if move is not :run_in { jumper = helpers.after_moves(jumper, [:run_in]) }
   jumper.start(move)
   jumper
 }
@@ -23,7 +21,7 @@ test "the body is off the ground during a leap, and at no other time" {
 test "starting a move doesn't shift the body until a tick has passed" {
   var jumper = starting(:run_in)
   expect body(jumper) == body(Jumper.new())
-  while jumper.tick() is none {}
+  _ = helpers.finish_move(edit jumper)
   standing = body(jumper)
   jumper.start(each(Move.run_out, Move.hop, Move.hop_left, Move.turn, Move.handspring))
   expect body(jumper) == standing

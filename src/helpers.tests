@@ -50,12 +50,14 @@ pub fn perform_in_time(edit routine: Routine, move: Move, late: Int = 0) {
   perform(edit routine, move)
 }
 
+// The side hops that lead from the middle to `spot`.
+pub fn side_hops_to(spot: Int) -> List<Move> {
+  List.filled(spot.abs(), if spot < 0 { Move.hop_left } else { Move.hop_right })
+}
+
 // Side hops to `spot` and runs in there.
 pub fn enter_at(edit routine: Routine, spot: Int) {
-  for _ in 0..spot.abs() {
-    perform(edit routine, if spot < 0 { :hop_left } else { :hop_right })
-  }
-
+  for move in side_hops_to(spot) { perform(edit routine, move) }
   perform_in_time(edit routine, :run_in)
 }
 
@@ -69,26 +71,28 @@ pub fn leave(edit routine: Routine) {
   perform_in_time(edit routine, :run_out)
 }
 
-// Does a whole move, with no ropes to trip on.
-fn finish(edit jumper: Jumper, move: Move) {
-  jumper.start(move)
-  while jumper.tick() is none {}
+// Lets the move under way end, with no ropes to trip on. Returns how many ticks that took.
+pub fn finish_move(edit jumper: Jumper) -> Int {
+  var ticks = 1
+  while jumper.tick() is none { ticks += 1 }
+  ticks
+}
+
+// The jumper after each of `moves` in turn, with no ropes to trip on.
+pub fn after_moves(take jumper: Jumper, moves: [Move]) -> Jumper {
+  for move in moves {
+    jumper.start(move)
+    _ = finish_move(edit jumper)
+  }
+
+  jumper
 }
 
 // Every way to stand at `spot`, which is outside the ropes or inside them, facing either way.
 pub fn stances_at(spot: Int) -> List<Jumper> {
-  var found = List<Jumper>(), jumper = Jumper.new()
-  for _ in 0..spot.abs() {
-    finish(edit jumper, if spot < 0 { :hop_left } else { :hop_right })
-  }
-
-  found.push(jumper)
-  for move in [Move.run_in, Move.turn] {
-    finish(edit jumper, move)
-    found.push(jumper)
-  }
-
-  found
+  outside = after_moves(Jumper.new(), side_hops_to(spot))
+  inside = after_moves(outside, [:run_in])
+  [outside, inside, after_moves(inside, [:turn])]
 }
 
 // Turners who have settled at `pace`, or as near to it as their energy allows.

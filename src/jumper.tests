@@ -1,15 +1,14 @@
-// Does a whole move, and returns how many ticks it took.
-fn Jumper.perform(edit self, move: Move) -> Int {
-  @start(move)
-  var ticks = 1
-  while @tick() is none { ticks += 1 }
-  ticks
-}
+import ./helpers { after_moves, finish_move }
 
 test "each move takes its own number of ticks" {
   var jumper = Jumper.new()
   routine: List<Move> = [:run_in, :hop, :hop_left, :hop_right, :turn, :handspring, :run_out]
-  expect routine.map(move => jumper.perform(move)) == [25, 14, 15, 15, 21, 40, 25]
+  ticks = routine.map(move => {
+    jumper.start(move)
+    finish_move(edit jumper)
+  })
+
+  expect ticks == [25, 14, 15, 15, 21, 40, 25]
   expect jumper.spot == -2 and jumper.facing is :left and not jumper.is_inside
 }
 
@@ -22,16 +21,14 @@ test "a move can't be cut short by another" {
 test "nobody jumps into a turner" {
   var jumper = Jumper { is_inside: true, spot: 2 }
   expect jumper.start(:handspring) fails :no_room
-  _ = jumper.perform(:hop_right)
+  jumper = after_moves(jumper, [:hop_right])
   expect jumper.start(:hop_right) fails :no_room
-  _ = jumper.perform(:turn)
-  _ = jumper.perform(:handspring)
-  expect jumper.spot == 1
+  expect after_moves(jumper, [:turn, :handspring]).spot == 1
 }
 
 test "tricks are for inside the ropes" {
   var jumper = Jumper.new()
   expect jumper.start(each(Move.hop, Move.turn, Move.handspring, Move.run_out)) fails :not_inside
-  _ = jumper.perform(:run_in)
+  jumper = after_moves(jumper, [:run_in])
   expect jumper.start(:run_in) fails :already_inside
 }

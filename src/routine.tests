@@ -119,7 +119,7 @@ test "in a move's last ticks, a key does what it would on landing, but none foll
     current = jumper.move else panic("a moment is in a move")
     if current.ticks - jumper.elapsed > 5 { continue }
     var stood = copy jumper
-    while stood.tick() is none {}
+    _ = helpers.finish_move(edit stood)
     for move in Move.all {
       var routine = go_with(jumper, Turners.new())
       var refusal: Refusal? = none

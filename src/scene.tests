@@ -121,11 +121,7 @@ fn expect_in_view(edit jumper: Jumper, move: Move) {
 
 test "every move fits in both views, from every spot and facing either way" {
   var jumper = Jumper.new()
-  spot = each(-3..=3)
-  for _ in 0..spot.abs() {
-    expect_in_view(edit jumper, if spot < 0 { :hop_left } else { :hop_right })
-  }
-
+  for move in helpers.side_hops_to(each(-3..=3)) { expect_in_view(edit jumper, move) }
   expect_in_view(edit jumper, :run_in)
   for _ in 0..2 {
     for move in Move.all {
