@@ -1,6 +1,6 @@
-import ./helpers { enter_at, opening, perform_in_time, play_until, press_at, tick_for }
-
-fn Game.play(edit self, moves: [Move]) { helpers.play_in_time(edit self, moves) }
+import ./helpers {
+  enter_at, opening, perform_in_time, play_in_time, play_until, press_at, tick_for,
+}
 
 fn Game.stand(edit self) {
   for _ in 0..60 { @tick() }
@@ -8,7 +8,7 @@ fn Game.stand(edit self) {
 
 test "points are banked once, on the last tick of a clean exit" {
   var game = Game.new()
-  game.play([:run_in, :hop, :turn])
+  play_in_time(edit game, [:run_in, :hop, :turn])
   play_until(edit game, tick_for(game.routine, :run_out))
   game.press(:run_out)
   for _ in 1..Move.run_out.ticks { game.tick() }
@@ -21,14 +21,14 @@ test "points are banked once, on the last tick of a clean exit" {
 
 test "a trip loses this go's points and no others, and the third go is the last" {
   var game = Game.new()
-  game.play([:run_in, :hop, :turn, :run_out])
+  play_in_time(edit game, [:run_in, :hop, :turn, :run_out])
   game.next_go()
-  game.play([:run_in, :handspring])
+  play_in_time(edit game, [:run_in, :handspring])
   game.stand()
   expect game.routine.outcome is :tripped(_) and game.routine.points() == 160
   expect game.banked == 40 and not game.is_over()
   game.next_go()
-  game.play([:run_in, :hop, :hop, :run_out])
+  play_in_time(edit game, [:run_in, :hop, :hop, :run_out])
   expect game.banked == 55 and game.is_over()
   game.next_go()
   expect game.go == 3 and game.is_over()
@@ -36,8 +36,8 @@ test "a trip loses this go's points and no others, and the third go is the last"
 
 test "the turners start the next go at the usual pace, with a third of their tiredness" {
   var game = Game.new()
-  game.play([:run_in])
-  for _ in 0..20 { game.play([:hop]) }
+  play_in_time(edit game, [:run_in])
+  for _ in 0..20 { play_in_time(edit game, [:hop]) }
   game.stand()
   expect game.routine.turners.energy == 727
   game.next_go()
@@ -46,7 +46,7 @@ test "the turners start the next go at the usual pace, with a third of their tir
 
 test "a go can't be abandoned for a new one" {
   var game = Game.new()
-  game.play([:run_in, :hop])
+  play_in_time(edit game, [:run_in, :hop])
   game.next_go()
   expect game.go == 1 and game.routine.jumper.is_inside
 }

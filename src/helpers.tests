@@ -136,10 +136,13 @@ pub fn press_at(edit game: Game, keys: [(Int, Move)]) {
   }
 }
 
-// A new game in which the jumper has just started to run in at spot 1, facing right.
+// The opening is a side hop to spot 1 and an on-time run in, which ends at tick 75.
+pub const opening_keys: List<(Int, Move)> = [(0, :hop_right), (50, :run_in)]
+
+// A new game in which the jumper has just started the opening's run in.
 pub fn opening() -> Game {
   var game = Game.new()
-  press_at(edit game, [(0, :hop_right), (50, :run_in)])
+  press_at(edit game, opening_keys)
   game
 }
 

@@ -49,9 +49,7 @@ fn marks_in(line: Str) -> List<Char> {
 
 test "the marks slide left a column a tick, and neither a pass nor the line hides one" {
   var game = Game.new()
-  if each(false, true) {
-    press_at(edit game, [(0, :hop_right), (50, :run_in), (72, :turn)])
-  }
+  if each(false, true) { press_at(edit game, helpers.opening_keys + [(72, :turn)]) }
 
   for _ in 0..39 {
     before = drawn(game)

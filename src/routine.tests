@@ -188,18 +188,27 @@ test "hops and turns that are all on time hold the pace" {
   expect routine.steps.all(step => step.lateness == [0] and step.pace == 80)
 }
 
+// Does a hop, a turn or a side hop toward the middle. If the jump before it was on time and it
+// doesn't trip, the pace has to hold as far as the turners' energy allows.
+fn perform_and_expect_pace(edit routine: Routine, trick: u8, late: Int) {
+  before = routine.turners
+  was_on_time = routine.steps.last()?.lateness == [0]
+  side_hop: Move = if routine.jumper.spot > 0 { :hop_left } else { :hop_right }
+  perform_in_time(edit routine, [Move.hop, Move.turn, side_hop][trick % 3], late)
+  if was_on_time and routine.outcome is :playing {
+    expect routine.turners.pace == min(before.pace, 70 + before.energy / 25)
+  }
+}
+
 test "whatever tricks are done on time, the pace only ever falls to what the turners can keep up" (
   energy: turners.Energy,
-  choices: List<u8>,
+  tricks: List<u8>,
 ) {
   var routine = Routine.new(Turners.new(energy))
   enter_at(edit routine, 0)
-  for choice in choices.first_items(30) {
-    before = routine.turners
-    side_hop: Move = if routine.jumper.spot > 0 { :hop_left } else { :hop_right }
-    perform_in_time(edit routine, [Move.hop, Move.turn, side_hop][choice % 3])
+  for trick in tricks.first_items(30) {
+    perform_and_expect_pace(edit routine, trick, late: 0)
     expect routine.outcome is :playing and routine.steps.all(step => step.lateness == [0])
-    expect routine.turners.pace == min(before.pace, 70 + before.energy / 25)
   }
 }
 
@@ -210,15 +219,8 @@ test "whatever came before an on-time jump, only tiring changes the pace until o
   var routine = Routine.new(Turners.new(energy))
   enter_at(edit routine, 0)
   for (trick, timing) in choices.first_items(30) {
-    before = routine.turners
-    was_on_time = routine.steps.last()?.lateness == [0]
-    side_hop: Move = if routine.jumper.spot > 0 { :hop_left } else { :hop_right }
-    late = [-3, 0, 3, 0, -2, 0, 1][timing % 7]
-    perform_in_time(edit routine, [Move.hop, Move.turn, side_hop][trick % 3], late)
+    perform_and_expect_pace(edit routine, trick, late: [-3, 0, 3, 0, -2, 0, 1][timing % 7])
     if routine.outcome is not :playing { return }
-    if was_on_time {
-      expect routine.turners.pace == min(before.pace, 70 + before.energy / 25)
-    }
   }
 }
 
