@@ -1,82 +1,6 @@
-// A Session runs the view with no terminal.
 import extra/tui
 import ./helpers
-
-type Player { app: App, session: ui.Session = ui.Session.new((80, 24)) }
-
-fn Player.new() -> Player { Player { app: App { game: Game.new(), phase: :playing } } }
-
-fn Player.screen(edit self) -> Text {
-  @session.render((edit provider) => with ui.View = edit provider { show(edit @app) }).text()
-}
-
-fn Player.press(edit self, keys: Str) {
-  @session.send_keys(keys)
-  _ = @screen()
-}
-
-fn Player.wait(edit self, ticks: Int) {
-  _ = @screen()
-  for _ in 0..ticks {
-    @session.advance(if @app.game.is_practice() { 2 * tick_time } else { tick_time })
-    _ = @screen()
-  }
-}
-
-// Lets time pass a millisecond at a time, without going by the view's idea of a tick.
-fn Player.wait_ms(edit self, ms: Int) {
-  _ = @screen()
-  for _ in 0..ms {
-    @session.advance(1ms)
-    _ = @screen()
-  }
-}
-
-// Expects the whole count from now, over `stood`, which is the screen from before the pause. `keys`
-// are pressed at the first and the last instant of each number, which has `then` after it.
-fn Player.expect_numbers(edit self, stood: Str, keys: Str, then: Str) {
-  game = copy @app.game
-  label = if game.is_practice() { " PRACTICE  " } else { " " }
-  for number in [3, 2, 1] {
-    var expected = stood.lines().map(line => Text(line))
-    expected[14] = "{label}Ready in {number}{then}"
-    for time in [499ms, 1ms] {
-      @press(keys)
-      expect @screen().lines().join("\n") == expected.join("\n") and @app.game == game
-      @session.advance(time)
-    }
-  }
-}
-
-// Expects a count that holds no key, and then just the screen from before the pause.
-fn Player.expect_count(edit self, stood: Str, keys: Str = "") {
-  game = copy @app.game
-  @expect_numbers(stood, keys, then: "")
-  expect @screen() == stood and @app.game == game
-}
-
-// Expects a count that names `move`, and then just the game that its key would have made.
-fn Player.expect_held(edit self, stood: Str, move: Move, keys: Str = "") {
-  var expected = copy @app.game
-  expected.press(move)
-  @expect_numbers(stood, keys, then: ", then {move.title}")
-  expect not @shows(["Ready in"]) and @app.game == expected
-}
-
-// Waits for the moment for a move, which has to come before the go ends.
-fn Player.wait_for(edit self, move: Move, late: Int = 0) {
-  @wait(helpers.tick_for(@app.game.routine, move, late) - @app.game.routine.clock)
-  expect @app.game.routine.outcome is :playing
-}
-
-// Presses each key at the right moment for its move, and waits for the move to end.
-fn Player.play(edit self, steps: [(Str, Move)]) {
-  for (key, move) in steps {
-    @wait_for(move)
-    @press(key)
-    @wait(move.ticks)
-  }
-}
+import ./player { Player }
 
 test "the ropes turn, seen from the side and the end" {
   var player = Player.new()
@@ -129,13 +53,6 @@ test "the ropes pass 80 times a minute at a pace of 80, however many keys are pr
 
   // That's 3.05 seconds, which is 91 ticks.
   expect passes == 4 and player.app.game.routine.turners.swing().angle == 91 * 80 % 3600
-}
-
-// Reads a move's ticks from the lane that's labeled with `key`.
-fn Player.stated_ticks(edit self, key: Str) -> Int {
-  screen = @screen()
-  lane = screen.lines().first_where(line => line.starts_with(" {key} ")) else panic("no lane")
-  lane.words().filter_map(word => word.to_int())[0]
 }
 
 test "each move takes the ticks that its lane states, before it starts and while it's under way" {
@@ -274,7 +191,7 @@ test "a clean exit shows the routine's timing, which scrolls if it's long" {
 }
 
 test "the game opens on the rules, which fit the screen" {
-  var player = Player { app: App.new() }
+  var player = Player.at(App.new())
   expect player.screen().contains("Enter plays") and not player.screen().contains("…")
   expect player.screen().contains("handspring, two spots forward and usually over two passes")
   expect ["a mark is on the line", "R goes"].all(text => player.screen().contains(text))
@@ -361,11 +278,6 @@ test "any keys can be pressed on a screen of any size" (choices: List<u8>, colum
 const lane_keys: List<Str> = ["\r", " ", "\x1b[D", "\x1b[C", "t", "h"]
 const lane_moves: List<Move> = [:run_out, :hop, :hop_left, :hop_right, :turn, :handspring]
 
-// Reads what's on the line in one of the six lanes.
-fn Player.is_marked(edit self, lane: Int) -> Bool {
-  @screen().lines()[18 + lane].char_list()[31] is '▆' | '●'
-}
-
 test "a key gets its move done even at the last instant that its mark is on the line" {
   lane = each(0..6)
   var player = Player.new()
@@ -377,14 +289,6 @@ test "a key gets its move done even at the last instant that its mark is on the 
   player.press(lane_keys[lane])
   player.wait(lane_moves[lane].ticks)
   expect player.app.game.routine.steps.map(step => step.move) == [:run_in, lane_moves[lane]]
-}
-
-// Lets time pass a tick at a time, and presses each key at its tick of the go.
-fn Player.press_at(edit self, keys: [(Int, Str)]) {
-  for (tick, key) in keys {
-    @wait(tick - @app.game.routine.clock)
-    @press(key)
-  }
 }
 
 // The opening, a hop, and a handspring that's too early.
@@ -410,18 +314,6 @@ test "a trip on a move's last tick is during it, and one on the next tick is whi
   player.wait(20)
   expect player.app.game.routine.clock == 90 and player.screen().contains("caught you {how}.")
   expect player.screen().contains("Your hop was {early} ticks early.")
-}
-
-fn Player.shows(edit self, texts: [Str]) -> Bool {
-  screen = @screen()
-  texts.all(text => screen.contains(text))
-}
-
-// Counts the ticks that pass in `ms` milliseconds.
-fn Player.ticks_in(edit self, ms: Int) -> Int {
-  start = @app.game.routine.clock
-  @wait_ms(ms)
-  @app.game.routine.clock - start
 }
 
 test "R after a trip starts practice, whose first tick is a fifteenth of a second later" {
@@ -474,14 +366,35 @@ test "a trip in practice shows its verdict, and R goes back again" {
   expect player.screen() == first
 }
 
-// Lets the go run on to `tick`, pauses it for a while, and resumes. Returns the screen as it stood.
-fn Player.pause_at(edit self, tick: Int) -> Text {
-  @wait(tick - @app.game.routine.clock)
-  stood = @screen()
-  @press("p")
-  @session.advance(1234ms)
-  @press("\r")
-  stood
+// Expects the whole count from now, over `stood`, which is the screen from before the pause. `keys`
+// are pressed at the first and the last instant of each number, which has `then` after it.
+fn Player.expect_numbers(edit self, stood: Str, keys: Str, then: Str) {
+  game = copy @app.game
+  label = if game.is_practice() { " PRACTICE  " } else { " " }
+  for number in [3, 2, 1] {
+    var expected = stood.lines().map(line => Text(line))
+    expected[14] = "{label}Ready in {number}{then}"
+    for time in [499ms, 1ms] {
+      @press(keys)
+      expect @screen().lines().join("\n") == expected.join("\n") and @app.game == game
+      @session.advance(time)
+    }
+  }
+}
+
+// Expects a count that holds no key, and then just the screen from before the pause.
+fn Player.expect_count(edit self, stood: Str, keys: Str = "") {
+  game = copy @app.game
+  @expect_numbers(stood, keys, then: "")
+  expect @screen() == stood and @app.game == game
+}
+
+// Expects a count that names `move`, and then just the game that its key would have made.
+fn Player.expect_held(edit self, stood: Str, move: Move, keys: Str = "") {
+  var expected = copy @app.game
+  expected.press(move)
+  @expect_numbers(stood, keys, then: ", then {move.title}")
+  expect not @shows(["Ready in"]) and @app.game == expected
 }
 
 // The hop has just started, and ends at tick 97.
@@ -660,7 +573,7 @@ test "however a routine is paused and resumed, it ends as it would have with no 
   pauses: List<(u8, u8)>,
 ) {
   set_time_limit(120s)
-  var player = after_opening(), unpaused = Player { app: player.app }
+  var player = after_opening(), unpaused = Player.at(player.app)
   for (tick, key) in [(106, "h"), (152, " "), (175, "\r"), (200, "")] {
     for (moment, choice) in pauses.first_items(3) {
       // Each pause is broken into by another, somewhere in its count.
@@ -695,16 +608,6 @@ fn Player.expect_practice(edit self, tick: Int, move: Move?) {
   routine = @app.game.routine
   expect @shows(["PRACTICE"]) and routine.clock == tick
   expect routine.jumper.move == move and routine.jumper.elapsed == 0
-}
-
-// The ticks of the go that have a mark in the Space lane.
-fn Player.hop_marks(edit self) -> List<Int> {
-  var ticks = List<Int>()
-  for ahead, char in @screen().lines()[19].char_list()[31..] {
-    if char is '▆' | '●' { ticks.push(@app.game.routine.clock + ahead) }
-  }
-
-  ticks
 }
 
 test "R goes back to before a hop that was too early to jump a rope" {
@@ -896,7 +799,7 @@ test "wherever the pause is, the last key on its mark does what it would have wi
   route = [(83, Move.hop), (106, Move.handspring), (152, Move.hop), (175, Move.run_out)]
   helpers.press_at(edit game, route.filter(key => key.0 < tick))
   helpers.play_until(edit game, tick)
-  var player = Player { app: App { game, phase: :playing } }, unpaused = Player { app: player.app }
+  var player = Player.at(App { game, phase: :playing }), unpaused = Player.at(player.app)
   var marked_lane: Int? = none
   _ = player.pause_at(tick)
   for key in keys {

@@ -1,0 +1,108 @@
+// Somebody at the keyboard, for the tests of the view. A Session runs it with no terminal.
+import extra/term_ui as ui
+import ./game { Game }
+import ./helpers
+import ./moves { Move }
+import ./view { App }
+
+pub const tick_time = 1s / 30
+
+pub data Player { app: App, session: ui.Session }
+
+pub fn Player.at(app: App) -> Player { Player { app, session: ui.Session.new((80, 24)) } }
+
+// A new game that's past its opening screen.
+pub fn Player.new() -> Player { Player.at(App { game: Game.new(), phase: :playing }) }
+
+pub fn Player.screen(edit self) -> Text {
+  @session.render((edit provider) => with ui.View = edit provider { view.show(edit @app) }).text()
+}
+
+pub fn Player.shows(edit self, texts: [Str]) -> Bool {
+  screen = @screen()
+  texts.all(text => screen.contains(text))
+}
+
+// Reads what's on the line in one of the six lanes.
+pub fn Player.is_marked(edit self, lane: Int) -> Bool {
+  @screen().lines()[18 + lane].char_list()[31] is '▆' | '●'
+}
+
+// The ticks of the go that have a mark in the Space lane.
+pub fn Player.hop_marks(edit self) -> List<Int> {
+  var ticks = List<Int>()
+  for ahead, char in @screen().lines()[19].char_list()[31..] {
+    if char is '▆' | '●' { ticks.push(@app.game.routine.clock + ahead) }
+  }
+
+  ticks
+}
+
+// Reads a move's ticks from the lane that's labeled with `key`.
+pub fn Player.stated_ticks(edit self, key: Str) -> Int {
+  screen = @screen()
+  lane = screen.lines().first_where(line => line.starts_with(" {key} ")) else panic("no lane")
+  lane.words().filter_map(word => word.to_int())[0]
+}
+
+pub fn Player.press(edit self, keys: Str) {
+  @session.send_keys(keys)
+  _ = @screen()
+}
+
+pub fn Player.wait(edit self, ticks: Int) {
+  _ = @screen()
+  for _ in 0..ticks {
+    @session.advance(if @app.game.is_practice() { 2 * tick_time } else { tick_time })
+    _ = @screen()
+  }
+}
+
+// Lets time pass a millisecond at a time, without going by the view's idea of a tick.
+pub fn Player.wait_ms(edit self, ms: Int) {
+  _ = @screen()
+  for _ in 0..ms {
+    @session.advance(1ms)
+    _ = @screen()
+  }
+}
+
+// Counts the ticks that pass in `ms` milliseconds.
+pub fn Player.ticks_in(edit self, ms: Int) -> Int {
+  start = @app.game.routine.clock
+  @wait_ms(ms)
+  @app.game.routine.clock - start
+}
+
+// Waits for the moment for a move, which has to come before the go ends.
+pub fn Player.wait_for(edit self, move: Move, late: Int = 0) {
+  @wait(helpers.tick_for(@app.game.routine, move, late) - @app.game.routine.clock)
+  expect @app.game.routine.outcome is :playing
+}
+
+// Presses each key at the right moment for its move, and waits for the move to end.
+pub fn Player.play(edit self, steps: [(Str, Move)]) {
+  for (key, move) in steps {
+    @wait_for(move)
+    @press(key)
+    @wait(move.ticks)
+  }
+}
+
+// Lets time pass a tick at a time, and presses each key at its tick of the go.
+pub fn Player.press_at(edit self, keys: [(Int, Str)]) {
+  for (tick, key) in keys {
+    @wait(tick - @app.game.routine.clock)
+    @press(key)
+  }
+}
+
+// Lets the go run on to `tick`, pauses it for a while, and resumes. Returns the screen as it stood.
+pub fn Player.pause_at(edit self, tick: Int) -> Text {
+  @wait(tick - @app.game.routine.clock)
+  stood = @screen()
+  @press("p")
+  @session.advance(1234ms)
+  @press("\r")
+  stood
+}
