@@ -7,6 +7,7 @@ import extra/tui
 import ./game { Game }
 import ./helpers
 import ./moves { Move }
+import ./player { left_arrow, right_arrow }
 import ./view { Phase }
 
 with Env = FakeEnv.new(),
@@ -184,7 +185,7 @@ test "whenever Ctrl-Z is pressed, the game stays just as it was until Enter or P
 ) {
   run_as_written()
   set_time_limit(120s)
-  other_keys: List<Str> = [" ", "\x1b[C", "\x1b[D", "t", "h", "n", "r"]
+  other_keys: List<Str> = [" ", right_arrow, left_arrow, "t", "h", "n", "r"]
   any_keys = other_keys + ["\r", "p"]
   moves = [Move.run_in, Move.hop, Move.turn, Move.run_out]
   start = playing(moves[..scene % 5], elapsed: Int(scene) / 5)

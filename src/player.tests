@@ -7,6 +7,27 @@ import ./view { App }
 
 pub const tick_time = 1s / 30
 
+// What a terminal sends for the keys that have no letter.
+pub const enter = "\r"
+pub const left_arrow = "\x1b[D"
+pub const right_arrow = "\x1b[C"
+pub const end_key = "\x1b[F"
+
+// What's typed for a move, and the label and the screen row of its lane.
+pub data Key { typed: Text, label: Text, row: Int }
+
+pub table key_for(move: Move) -> Key {
+  :run_in or :run_out => Key { typed: enter, label: "Enter", row: 18 }
+  :hop                => Key { typed: " ", label: "Space", row: 19 }
+  :hop_left           => Key { typed: left_arrow, label: "←", row: 20 }
+  :hop_right          => Key { typed: right_arrow, label: "→", row: 21 }
+  :turn               => Key { typed: "t", label: "T", row: 22 }
+  :handspring         => Key { typed: "h", label: "H", row: 23 }
+}
+
+// The move of each of the six keys, once the jumper is in.
+pub const inside_moves: List<Move> = Move.all.filter(move => move is not :run_in)
+
 pub data Player { app: App, session: ui.Session }
 
 pub fn Player.at(app: App) -> Player { Player { app, session: ui.Session.new((80, 24)) } }
@@ -23,9 +44,9 @@ pub fn Player.shows(edit self, texts: [Str]) -> Bool {
   texts.all(text => screen.contains(text))
 }
 
-// Reads what's on the line in one of the six lanes.
-pub fn Player.is_marked(edit self, lane: Int) -> Bool {
-  @screen().lines()[18 + lane].char_list()[31] is '▆' | '●'
+// Reads what's on the line in the lane for `move`.
+pub fn Player.is_marked(edit self, move: Move) -> Bool {
+  @screen().lines()[key_for(move).row].char_list()[31] is '▆' | '●'
 }
 
 // The ticks of the go that have a mark in the Space lane.
@@ -38,8 +59,9 @@ pub fn Player.hop_marks(edit self) -> List<Int> {
   ticks
 }
 
-// Reads a move's ticks from the lane that's labeled with `key`.
-pub fn Player.stated_ticks(edit self, key: Str) -> Int {
+// Reads a move's ticks from its lane.
+pub fn Player.stated_ticks(edit self, move: Move) -> Int {
+  key = key_for(move).label
   screen = @screen()
   lane = screen.lines().first_where(line => line.starts_with(" {key} ")) else panic("no lane")
   lane.words().filter_map(word => word.to_int())[0]
@@ -50,6 +72,8 @@ pub fn Player.press(edit self, keys: Str) {
   _ = @screen()
 }
 
+pub fn Player.press_for(edit self, move: Move) { @press(key_for(move).typed) }
+
 pub fn Player.wait(edit self, ticks: Int) {
   _ = @screen()
   for _ in 0..ticks {
@@ -57,6 +81,9 @@ pub fn Player.wait(edit self, ticks: Int) {
     _ = @screen()
   }
 }
+
+// Lets time pass until the go should be at `tick`.
+pub fn Player.wait_until(edit self, tick: Int) { @wait(tick - @app.game.routine.clock) }
 
 // Lets time pass a millisecond at a time, without going by the view's idea of a tick.
 pub fn Player.wait_ms(edit self, ms: Int) {
@@ -76,33 +103,33 @@ pub fn Player.ticks_in(edit self, ms: Int) -> Int {
 
 // Waits for the moment for a move, which has to come before the go ends.
 pub fn Player.wait_for(edit self, move: Move, late: Int = 0) {
-  @wait(helpers.tick_for(@app.game.routine, move, late) - @app.game.routine.clock)
+  @wait_until(helpers.tick_for(@app.game.routine, move, late))
   expect @app.game.routine.outcome is :playing
 }
 
-// Presses each key at the right moment for its move, and waits for the move to end.
-pub fn Player.play(edit self, steps: [(Str, Move)]) {
-  for (key, move) in steps {
+// Presses each move's key at the right moment, and waits for the move to end.
+pub fn Player.play(edit self, moves: [Move]) {
+  for move in moves {
     @wait_for(move)
-    @press(key)
+    @press_for(move)
     @wait(move.ticks)
   }
 }
 
-// Lets time pass a tick at a time, and presses each key at its tick of the go.
-pub fn Player.press_at(edit self, keys: [(Int, Str)]) {
-  for (tick, key) in keys {
-    @wait(tick - @app.game.routine.clock)
-    @press(key)
+// Lets time pass a tick at a time, and presses each move's key at its tick of the go.
+pub fn Player.press_at(edit self, keys: [(Int, Move)]) {
+  for (tick, move) in keys {
+    @wait_until(tick)
+    @press_for(move)
   }
 }
 
 // Lets the go run on to `tick`, pauses it for a while, and resumes. Returns the screen as it stood.
 pub fn Player.pause_at(edit self, tick: Int) -> Text {
-  @wait(tick - @app.game.routine.clock)
+  @wait_until(tick)
   stood = @screen()
   @press("p")
   @session.advance(1234ms)
-  @press("\r")
+  @press(enter)
   stood
 }

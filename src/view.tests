@@ -1,6 +1,6 @@
 import extra/tui
-import ./helpers
-import ./player { Player }
+import ./helpers { opening_keys }
+import ./player { Player, end_key, enter, inside_moves, key_for, left_arrow, right_arrow }
 
 test "the ropes turn, seen from the side and the end" {
   var player = Player.new()
@@ -12,7 +12,7 @@ test "the ropes turn, seen from the side and the end" {
 
 test "the screen shows the playground as it is after each tick, up to the trip" {
   var player = Player.new()
-  player.play([("\r", :run_in)])
+  player.play([:run_in])
   for _ in 0..25 {
     player.wait(1)
     var frame = tui.Frame.new((80, 24))
@@ -23,19 +23,12 @@ test "the screen shows the playground as it is after each tick, up to the trip" 
   expect player.app.game.routine.outcome is :tripped(_)
 }
 
-test "each key starts its move" {
-  (key, move) = each(
-    (" ", Move.hop),
-    ("\x1b[D", Move.hop_left),
-    ("\x1b[C", Move.hop_right),
-    ("t", Move.turn),
-    ("H", Move.handspring),
-    ("\r", Move.run_out),
-  )
-
+test "each key starts its move, with Caps Lock too" {
+  move = each(inside_moves)
+  key = key_for(move).typed
   var player = Player.new()
-  player.play([("\r", :run_in)])
-  player.press(key)
+  player.play([:run_in])
+  player.press(each(key, key.upper_ascii()))
   expect player.app.game.routine.jumper.move == move
 }
 
@@ -56,23 +49,14 @@ test "the ropes pass 80 times a minute at a pace of 80, however many keys are pr
 }
 
 test "each move takes the ticks that its lane states, before it starts and while it's under way" {
-  (key, label, move) = each(
-    ("\r", "Enter", Move.run_in),
-    (" ", "Space", Move.hop),
-    ("\x1b[D", "←", Move.hop_left),
-    ("\x1b[C", "→", Move.hop_right),
-    ("t", "T", Move.turn),
-    ("h", "H", Move.handspring),
-    ("\r", "Enter", Move.run_out),
-  )
-
+  move = each(Move.all)
   var player = Player.new()
-  if move is not :run_in { player.play([("\r", :run_in)]) }
+  if move is not :run_in { player.play([:run_in]) }
   player.wait_for(move)
-  stated = player.stated_ticks(label)
-  player.press(key)
+  stated = player.stated_ticks(move)
+  player.press_for(move)
   for _ in 0..stated {
-    expect player.app.game.routine.jumper.move == move and player.stated_ticks(label) == stated
+    expect player.app.game.routine.jumper.move == move and player.stated_ticks(move) == stated
     player.wait(1)
   }
 
@@ -82,19 +66,14 @@ test "each move takes the ticks that its lane states, before it starts and while
 
 test "the timing screen's seconds are those of a clock" {
   var player = Player.new(), ms = 0
-  for (key, move) in [
-    ("\r", Move.run_in),
-    (" ", Move.hop),
-    ("t", Move.turn),
-    ("\r", Move.run_out),
-  ] {
+  for move in [Move.run_in, :hop, :turn, :run_out] {
     tick = helpers.tick_for(player.app.game.routine, move)
     while player.app.game.routine.clock < tick {
       player.wait_ms(1)
       if move is not :run_in { ms += 1 }
     }
 
-    player.press(key)
+    player.press_for(move)
     while player.app.game.routine.jumper.move is not none and ms < 10_000 {
       player.wait_ms(1)
       ms += 1
@@ -107,9 +86,9 @@ test "the timing screen's seconds are those of a clock" {
 test "Enter in the last ticks of the run in starts the run out" {
   var player = Player.new()
   player.wait_for(:run_in, late: 3)
-  player.press("\r")
+  player.press(enter)
   player.wait(Move.run_in.ticks - 1)
-  player.press("\r")
+  player.press(enter)
   player.wait(1)
   expect player.app.game.routine.jumper.move == :run_out
 }
@@ -117,9 +96,9 @@ test "Enter in the last ticks of the run in starts the run out" {
 // Presses `keys` in the last ticks of a side hop to the last spot, and lets the jumper land.
 fn land_by_turner(keys: Str) -> Player {
   var player = Player.new()
-  player.play([("\x1b[C", :hop_right), ("\x1b[C", :hop_right), ("\r", :run_in)])
+  player.play([:hop_right, :hop_right, :run_in])
   player.wait_for(:hop_right)
-  player.press("\x1b[C")
+  player.press(right_arrow)
   player.wait(Move.hop_right.ticks - 2)
   player.press(keys)
   player.wait(2)
@@ -127,7 +106,7 @@ fn land_by_turner(keys: Str) -> Player {
 }
 
 test "a key in a move's last ticks says why it's refused, if there's no room where that lands" {
-  var player = land_by_turner(each("h", "\x1b[C"))
+  var player = land_by_turner(each("h", right_arrow))
   expect player.app.game.routine.jumper.move is none
   expect player.screen().contains("you're too near the turner")
 }
@@ -144,13 +123,13 @@ test "of two keys that are kept, the later counts" {
 
 test "a game goes from a clean exit through two trips to a new game, which keeps the best score" {
   var player = Player.new()
-  player.play([("\r", :run_in), (" ", :hop), ("t", :turn)])
+  player.play([:run_in, :hop, :turn])
   expect player.screen().contains("at stake 40") and player.screen().contains("banked 0")
-  player.play([("\r", :run_out)])
+  player.play([:run_out])
   expect player.screen().contains("Clean exit! 40 points banked.")
   for go in 2..=3 {
     player.press("n")
-    player.play([("\r", :run_in), (" ", :hop)])
+    player.play([:run_in, :hop])
     player.wait(30)
     expect player.screen().contains("go {go}/3") and player.screen().contains("banked 40")
     expect player.screen().contains("The orange rope caught you standing. 10 points lost.")
@@ -164,11 +143,11 @@ test "a game goes from a clean exit through two trips to a new game, which keeps
 test "N does nothing until a go has ended, even in the last one" {
   var player = Player.new()
   for _ in 0..3 {
-    for step in [("\r", Move.run_in), (" ", Move.hop), ("t", Move.turn), ("\r", Move.run_out)] {
+    for move in [Move.run_in, :hop, :turn, :run_out] {
       before = player.screen()
       player.press("n")
       expect player.screen() == before
-      player.play([step])
+      player.play([move])
     }
 
     expect player.screen().contains("Clean exit! 40 points banked.")
@@ -180,13 +159,13 @@ test "N does nothing until a go has ended, even in the last one" {
 
 test "a clean exit shows the routine's timing, which scrolls if it's long" {
   var player = Player.new()
-  player.play([("\r", :run_in), ("t", :turn)])
-  for _ in 0..25 { player.play([(" ", :hop)]) }
-  player.play([("\r", :run_out)])
+  player.play([:run_in, :turn])
+  for _ in 0..25 { player.play([:hop]) }
+  player.play([:run_out])
   expect player.screen().contains("28 ropes jumped in")
   expect player.screen().contains("turn           21  ·····●·····  on time")
   expect not player.screen().contains("run out")
-  player.press("\x1b[F")
+  player.press(end_key)
   expect player.screen().contains("run out")
 }
 
@@ -196,14 +175,14 @@ test "the game opens on the rules, which fit the screen" {
   expect player.screen().contains("handspring, two spots forward and usually over two passes")
   expect ["a mark is on the line", "R goes"].all(text => player.screen().contains(text))
   expect player.screen().contains("Q quits. A jumper who pauses is counted back in.")
-  player.press("\r")
+  player.press(enter)
   expect player.screen().contains("from the side") and player.app.game.routine.jumper.move is none
   expect not player.screen().contains("Ready in")
 }
 
 test "a pause or a small terminal stops the ropes until the player carries on" {
   var player = Player.new()
-  player.play([("\r", :run_in)])
+  player.play([:run_in])
   before = player.screen()
   size = each((80, 24), (79, 24), (80, 23))
   if size == (80, 24) { player.press("p") } else { player.session.resize(size) }
@@ -228,7 +207,7 @@ test "a larger terminal shows the same screen, in its middle" {
 test "the top row shows the turners' pace, its trend and their energy, and what's at stake" {
   (late, trend) = each((-3, "↑"), (3, "↓"))
   var player = Player.new()
-  player.play([("\r", :run_in)])
+  player.play([:run_in])
   for _ in 0..2 {
     player.wait_for(:hop, late)
     player.press(" ")
@@ -238,7 +217,7 @@ test "the top row shows the turners' pace, its trend and their energy, and what'
   expect player.screen().contains("at stake 15 ")
   expect player.screen().contains("pace {player.app.game.routine.turners.pace}{trend}")
   expect player.screen().contains("energy ██████████")
-  for _ in 0..16 { player.play([(" ", :hop)]) }
+  for _ in 0..16 { player.play([:hop]) }
   expect player.screen().contains("energy ████████░░")
   player.wait(40)
   expect player.screen().contains("at stake 0 ")
@@ -263,9 +242,9 @@ test "a new go doesn't open with the reason for a key that was refused in the la
 
 test "any keys can be pressed on a screen of any size" (choices: List<u8>, columns: u8, rows: u8) {
   var player = Player.new()
-  player.play([("\r", :run_in)])
+  player.play([:run_in])
   for choice in choices.first_items(20) {
-    player.press(["\r", " ", "\x1b[C", "\x1b[D", "t", "h", "n", "p", "r"][choice % 9])
+    player.press([enter, " ", right_arrow, left_arrow, "t", "h", "n", "p", "r"][choice % 9])
     player.wait(Int(choice) / 8)
     expect player.app.best >= player.app.game.banked
   }
@@ -275,26 +254,23 @@ test "any keys can be pressed on a screen of any size" (choices: List<u8>, colum
   expect player.session.has_quit()
 }
 
-const lane_keys: List<Str> = ["\r", " ", "\x1b[D", "\x1b[C", "t", "h"]
-const lane_moves: List<Move> = [:run_out, :hop, :hop_left, :hop_right, :turn, :handspring]
-
 test "a key gets its move done even at the last instant that its mark is on the line" {
-  lane = each(0..6)
+  move = each(inside_moves)
   var player = Player.new()
-  player.play([("\r", :run_in)])
-  while not player.is_marked(lane) { player.wait(1) }
-  while player.app.game.forecast.mark(lane_moves[lane], 1) is not :blank { player.wait(1) }
-  expect player.is_marked(lane)
+  player.play([:run_in])
+  while not player.is_marked(move) { player.wait(1) }
+  while player.app.game.forecast.mark(move, 1) is not :blank { player.wait(1) }
+  expect player.is_marked(move)
   player.session.advance(tick_time - 1ms)
-  player.press(lane_keys[lane])
-  player.wait(lane_moves[lane].ticks)
-  expect player.app.game.routine.steps.map(step => step.move) == [:run_in, lane_moves[lane]]
+  player.press_for(move)
+  player.wait(move.ticks)
+  expect player.app.game.routine.steps.map(step => step.move) == [:run_in, move]
 }
 
 // The opening, a hop, and a handspring that's too early.
 fn after_early_handspring() -> Player {
   var player = Player.new()
-  player.press_at([(0, "\x1b[C"), (50, "\r"), (83, " "), (102, "h")])
+  player.press_at(opening_keys + [(83, :hop), (102, :handspring)])
   player.wait(40)
   player
 }
@@ -310,7 +286,7 @@ test "a trip during a move shows its verdict, until the next go" {
 test "a trip on a move's last tick is during it, and one on the next tick is while standing" {
   (tick, how, early) = each((76, "after you landed", 3), (75, "standing", 4))
   var player = Player.new()
-  player.press_at([(0, "\x1b[C"), (50, "\r"), (tick, " ")])
+  player.press_at(opening_keys + [(tick, :hop)])
   player.wait(20)
   expect player.app.game.routine.clock == 90 and player.screen().contains("caught you {how}.")
   expect player.screen().contains("Your hop was {early} ticks early.")
@@ -329,9 +305,9 @@ test "R after a trip starts practice, whose first tick is a fifteenth of a secon
 test "a clean exit in practice shows its timing and banks nothing, and N goes on at full speed" {
   var player = after_early_handspring()
   player.press("r")
-  player.press_at([(106, "h")])
+  player.press_at([(106, :handspring)])
   expect player.ticks_in(2000) == 30
-  player.press_at([(152, " "), (175, "\r")])
+  player.press_at([(152, :hop), (175, :run_out)])
   player.wait(25)
   expect player.app.game.routine.clock == 200
   expect player.shows(["PRACTICE", "would have banked 370 points", "banked 0", "best 0"])
@@ -357,7 +333,7 @@ test "a trip in practice shows its verdict, and R goes back again" {
   var player = after_early_handspring()
   player.press("r")
   first = player.screen()
-  player.press_at([(108, "h"), (109, "t")])
+  player.press_at([(108, :handspring), (109, :turn)])
   player.wait(20)
   expect player.shows(["PRACTICE", "Your handspring was 1 tick late.", "Press R to practice"])
 
@@ -397,15 +373,18 @@ fn Player.expect_held(edit self, stood: Str, move: Move, keys: Str = "") {
   expect not @shows(["Ready in"]) and @app.game == expected
 }
 
-// The hop has just started, and ends at tick 97.
-fn after_opening() -> Player {
+// These follow the first hop, and bank 370 points at tick 200.
+const closing_keys: List<(Int, Move)> = [(106, :handspring), (152, :hop), (175, :run_out)]
+
+// The opening and an on-time hop, which has just started, and ends at tick 97.
+fn after_first_hop() -> Player {
   var player = Player.new()
-  player.press_at([(0, "\x1b[C"), (50, "\r"), (83, " ")])
+  player.press_at(opening_keys + [(83, :hop)])
   player
 }
 
 test "a jumper who resumes is counted in, and play then goes on from the same tick" {
-  var player = after_opening()
+  var player = after_first_hop()
   stood = player.pause_at(97)
   expect player.shows(["Ready in 3", "at stake 10 "]) and not player.shows(["Jump every rope"])
   expect player.app.game.routine.clock == 97 and player.app.game.routine.turners.energy == 974
@@ -421,32 +400,31 @@ test "a jumper who resumes is counted in, and play then goes on from the same ti
 }
 
 test "keys with no mark do nothing during the count, which adds nothing to the routine's timing" {
-  var player = after_opening(), unpaused = after_opening()
+  var player = after_first_hop(), unpaused = after_first_hop()
   stood = player.pause_at(97)
-  player.expect_count(stood, keys: each("\r h", "\x1b[D\x1b[Ctr"))
+  player.expect_count(stood, keys: each("{enter} h", "{left_arrow}{right_arrow}tr"))
   player.wait(1)
   expect player.app.game.routine.jumper.move is none and player.app.notice.is_empty()
 
-  rest: List<(Int, Str)> = [(106, "h"), (152, " "), (175, "\r")]
-  player.press_at(rest)
+  player.press_at(closing_keys)
   player.wait(25)
   expect player.app.game.routine.clock == 200 and player.shows(["Clean exit! 370 points banked."])
-  unpaused.press_at(rest)
+  unpaused.press_at(closing_keys)
   unpaused.wait(25)
   expect player.screen() == unpaused.screen()
 }
 
 test "a doubled Enter doesn't run the jumper out if it has no mark" {
-  var player = after_opening()
+  var player = after_first_hop()
   player.wait(14)
   stood = player.screen()
-  player.press("p\r\r")
+  player.press("p{enter}{enter}")
   player.expect_count(stood)
 }
 
 test "a key that was kept before the pause starts its move after the count" {
   var player = Player.new()
-  player.press_at([(0, "\x1b[C"), (50, "\r"), (72, "t")])
+  player.press_at(opening_keys + [(72, :turn)])
   stood = player.pause_at(73)
   player.expect_count(stood, keys: each("", " "))
   player.wait(1)
@@ -460,17 +438,17 @@ test "a key that was kept before the pause starts its move after the count" {
 }
 
 test "a mark that's on the line during the count is good for a whole tick after it" {
-  var player = after_opening()
+  var player = after_first_hop()
   stood = player.pause_at(110)
   player.expect_count(stood)
-  expect player.is_marked(1) and player.ticks_in(33) == 0
+  expect player.is_marked(:hop) and player.ticks_in(33) == 0
   player.press(" ")
   player.wait(Move.hop.ticks)
   expect player.app.game.routine.outcome is :playing and player.shows(["at stake 15 "])
 }
 
 test "a notice from before the pause stays through the count" {
-  var player = after_opening()
+  var player = after_first_hop()
   player.press("t")
   stood = player.pause_at(85)
   expect stood.contains("Too soon")
@@ -479,8 +457,8 @@ test "a notice from before the pause stays through the count" {
 
 test "there's a count from the first moment of the run in to the last of the run out" {
   var player = Player.new()
-  for (tick, key) in [(0, "\x1b[C"), (50, "\r"), (83, " "), (106, "h"), (152, " "), (175, "\r")] {
-    player.press_at([(tick, key)])
+  for (tick, move) in opening_keys + [(83, :hop)] + closing_keys {
+    player.press_at([(tick, move)])
     if tick >= 50 { player.expect_count(player.pause_at(tick)) }
   }
 
@@ -490,17 +468,18 @@ test "there's a count from the first moment of the run in to the last of the run
 }
 
 test "there's no count before the run in has begun, even if its key is kept" {
-  (keys, tick) = each(("", 20), ("\r", 12))
+  is_kept = each(false, true)
   var player = Player.new()
-  player.press_at([(0, "\x1b[C"), (12, keys)])
-  stood = player.pause_at(tick)
+  player.press_at([(0, :hop_right)])
+  if is_kept { player.press_at([(12, :run_in)]) }
+  stood = player.pause_at(if is_kept { 12 } else { 20 })
   expect player.screen() == stood and player.ticks_in(33) == 0 and player.ticks_in(1) == 1
 }
 
 test "there's no count after a trip or a clean exit" {
   (tick, ending) = each((102, "caught you"), (106, "Clean exit!"))
-  var player = after_opening()
-  player.press_at([(tick, "h"), (152, " "), (175, "\r")])
+  var player = after_first_hop()
+  player.press_at([(tick, :handspring), (152, :hop), (175, :run_out)])
   stood = player.pause_at(200)
   expect stood.contains(ending) and player.screen() == stood
   player.press("n")
@@ -518,7 +497,7 @@ test "the count is just as long in practice, which then goes on at half speed" {
 
 test "P or a small terminal pauses the count, and resuming starts it again from 3" {
   (ms, number) = each((0, 3), (499, 3), (700, 2), (1200, 1), (1499, 1))
-  var player = after_opening()
+  var player = after_first_hop()
   stood = player.pause_at(97)
   player.wait_ms(ms)
   expect player.shows(["Ready in {number}"])
@@ -528,21 +507,21 @@ test "P or a small terminal pauses the count, and resuming starts it again from 
   player.session.resize((80, 24))
   player.wait(60)
   expect player.shows(["Enter plays"]) and not player.shows(["Ready in"])
-  player.press(if shrinks { "\r" } else { "p" })
+  player.press(if shrinks { enter } else { "p" })
   expect player.app.game.routine.clock == 97
   player.expect_count(stood)
 }
 
 test "the count starts again even if the keys to pause and resume arrive together" {
-  var player = after_opening()
+  var player = after_first_hop()
   stood = player.pause_at(97)
   player.wait_ms(each(300, 1200))
-  player.press(each("pp", "P\r"))
+  player.press(each("pp", "P{enter}"))
   player.expect_count(stood)
 }
 
 test "N does nothing during the count of a real go, and Q quits" {
-  var player = after_opening()
+  var player = after_first_hop()
   player.expect_count(player.pause_at(97), keys: "n")
   _ = player.pause_at(97)
   player.press("q")
@@ -569,33 +548,40 @@ test "N does nothing on the pause screen, even in practice" {
   expect player.app == stood and player.shows(["Enter plays"])
 }
 
+// Pauses at some moment before `tick` for each of `pauses`, and expects a whole count each time.
+fn Player.pause_before(edit self, tick: Int, pauses: [(u8, u8)]) {
+  for (moment, choice) in pauses.first_items(3) {
+    // Each pause is broken into by another, somewhere in its count.
+    stood = @pause_at(min(@app.game.routine.clock + Int(moment) / 8, tick - 1))
+    @wait(Int(choice) / 6)
+    @press("pp")
+    move = inside_moves[choice % 6]
+    @expect_count(stood, keys: if @is_marked(move) { "" } else { key_for(move).typed })
+  }
+}
+
 test "however a routine is paused and resumed, it ends as it would have with no pause" (
   pauses: List<(u8, u8)>,
 ) {
   set_time_limit(120s)
-  var player = after_opening(), unpaused = Player.at(player.app)
-  for (tick, key) in [(106, "h"), (152, " "), (175, "\r"), (200, "")] {
-    for (moment, choice) in pauses.first_items(3) {
-      // Each pause is broken into by another, somewhere in its count.
-      stood = player.pause_at(min(player.app.game.routine.clock + Int(moment) / 8, tick - 1))
-      player.wait(Int(choice) / 6)
-      player.press("pp")
-      lane = choice % 6
-      player.expect_count(stood, keys: if player.is_marked(lane) { "" } else { lane_keys[lane] })
-    }
-
-    player.press_at([(tick, key)])
-    unpaused.press_at([(tick, key)])
+  var player = after_first_hop(), unpaused = Player.at(player.app)
+  for (tick, move) in closing_keys {
+    player.pause_before(tick, pauses)
+    player.press_at([(tick, move)])
   }
 
+  player.pause_before(200, pauses)
+  player.wait_until(200)
+  unpaused.press_at(closing_keys)
+  unpaused.wait_until(200)
   expect player.app == unpaused.app and player.shows(["Clean exit! 370 points banked."])
 }
 
 // Presses the keys in a new game, and waits for the trip at `tick`.
-fn tripped_at(tick: Int, keys: [(Int, Str)]) -> Player {
+fn tripped_at(tick: Int, keys: [(Int, Move)]) -> Player {
   var player = Player.new()
   player.press_at(keys)
-  player.wait(tick - 1 - player.app.game.routine.clock)
+  player.wait_until(tick - 1)
   expect not player.shows(["caught you"])
   player.wait(1)
   expect player.shows(["caught you"])
@@ -611,41 +597,44 @@ fn Player.expect_practice(edit self, tick: Int, move: Move?) {
 }
 
 test "R goes back to before a hop that was too early to jump a rope" {
-  hops: List<(Int, Str)> = each([(30, " ")], [(25, " ")], [(30, " "), (42, " ")])
-  var player = tripped_at(45, [(5, "\r")] + hops)
+  hops: List<(Int, Move)> = each([(30, :hop)], [(25, :hop)], [(30, :hop), (42, :hop)])
+  var player = tripped_at(45, [(5, :run_in)] + hops)
   player.expect_practice(5, :run_in)
   expect player.hop_marks() == List.filled_by(10, at => 34 + at)
 }
 
 test "the same early hop in practice goes back to the same place, which has a clean exit" {
-  var player = tripped_at(45, [(5, "\r"), (30, " ")])
+  var player = tripped_at(45, [(5, :run_in), (30, :hop)])
   player.press("r")
   first = player.screen()
-  player.press_at([(30, " "), (45, "")])
+  player.press_at([(30, :hop)])
+  player.wait_until(45)
   expect player.shows(["PRACTICE  The blue rope caught you standing."])
   player.press("r")
   expect player.screen() == first
-  player.press_at([(38, " "), (61, " "), (85, "\r"), (109, "")])
+  player.press_at([(38, :hop), (61, :hop), (85, :run_out)])
+  player.wait_until(109)
   expect not player.shows(["Clean exit!"])
   player.wait(1)
   expect player.shows(["Clean exit! That would have banked 15 points."])
 }
 
 test "R goes back past a second hop or a run in that jumped no rope, but not past a good hop" {
-  var player = tripped_at(67, [(5, "\r"), (38, " "), (52, " ")])
+  var player = tripped_at(67, [(5, :run_in), (38, :hop), (52, :hop)])
   player.expect_practice(38, :hop)
-  player = tripped_at(67, [(41, "\r")])
+  player = tripped_at(67, [(41, :run_in)])
   player.expect_practice(0, none)
-  player = tripped_at(112, [(0, "\x1b[C"), (50, "\r"), (83, " ")])
+  player = tripped_at(112, opening_keys + [(83, :hop)])
   player.expect_practice(83, :hop)
 }
 
 // Late hops slow the turners, and then a marked handspring lands just before a rope.
 fn after_dead_end_handspring() -> Player {
-  hops = [88, 111, 135, 159, 184, 209, 235, 261, 287, 315].map(tick => (tick, " "))
+  hops = [88, 111, 135, 159, 184, 209, 235, 261, 287, 315].map(tick => (tick, Move.hop))
   var player = Player.new()
-  player.press_at([(0, "\x1b[D"), (15, "\x1b[D"), (55, "\r")] + hops + [(331, "")])
-  expect player.is_marked(5)
+  player.press_at([(0, :hop_left), (15, :hop_left), (55, :run_in)] + hops)
+  player.wait_until(331)
+  expect player.is_marked(:handspring)
   player.press("h")
   player.wait(41)
   expect player.app.game.routine.clock == 372
@@ -657,7 +646,8 @@ test "R goes back to before a marked handspring that left no way on" {
   var player = after_dead_end_handspring()
   player.expect_practice(315, :hop)
   expect player.shows(["at stake 100 "])
-  player.press_at([(338, "\r"), (362, "")])
+  player.press_at([(338, :run_out)])
+  player.wait_until(362)
   expect not player.shows(["Clean exit!"])
   player.wait(1)
   expect player.shows(["Clean exit! That would have banked 110 points."])
@@ -665,25 +655,26 @@ test "R goes back to before a marked handspring that left no way on" {
 
 test "a hop that jumped no rope gets the verdict for the trip after it, in practice too" {
   (tick, early) = each((30, 4), (25, 9))
-  var player = tripped_at(45, [(5, "\r"), (tick, " ")])
+  var player = tripped_at(45, [(5, :run_in), (tick, :hop)])
   words = ["The blue rope caught you standing.", "Your hop was {early} ticks early."]
   expect words.all(text => player.shows([text]))
   player.press("r")
-  player.press_at([(tick, " "), (45, "")])
+  player.press_at([(tick, :hop)])
+  player.wait_until(45)
   expect player.shows(["PRACTICE"]) and words.all(text => player.shows([text]))
 }
 
 test "the verdict is for the first move after where R goes, even if a later one trips" {
-  var player = tripped_at(45, [(5, "\r"), (30, " "), (42, " ")])
+  var player = tripped_at(45, [(5, :run_in), (30, :hop), (42, :hop)])
   expect player.shows(["caught you before you took off.", "Your hop was 4 ticks early."])
 }
 
 test "a second hop or a run in that jumped no rope gets the verdict, and a good hop doesn't" {
-  var player = tripped_at(67, [(5, "\r"), (38, " "), (52, " ")])
+  var player = tripped_at(67, [(5, :run_in), (38, :hop), (52, :hop)])
   expect player.shows(["caught you standing.", "Your hop was 5 ticks early."])
-  player = tripped_at(67, [(41, "\r")])
+  player = tripped_at(67, [(41, :run_in)])
   expect player.shows(["caught you standing.", "Your run in was 5 ticks early."])
-  player = tripped_at(112, [(0, "\x1b[C"), (50, "\r"), (83, " ")])
+  player = tripped_at(112, opening_keys + [(83, :hop)])
   expect player.shows(["caught you standing."])
   expect player.screen().lines()[15].trim() == "P pause and help  Q quit"
 }
@@ -695,23 +686,23 @@ test "the verdict says so if a key was safe, but left no way on" {
 
 test "a key on its mark is held through the count, and the later of two counts" {
   (keys, move, ends, points) =
-    each((" ", Move.hop, 120, 15), (" \r", Move.hop, 120, 15), (" t", Move.turn, 127, 40))
+    each((" ", Move.hop, 120, 15), (" {enter}", Move.hop, 120, 15), (" t", Move.turn, 127, 40))
 
-  var player = after_opening()
+  var player = after_first_hop()
   stood = player.pause_at(106)
   player.press(keys)
   expect player.shows(["Ready in 3, then {move.title}"])
   player.expect_held(stood, move)
   expect player.app.game.routine.clock == 106 and player.app.game.routine.jumper.move == move
   expect player.ticks_in(33) == 0 and player.ticks_in(1) == 1
-  player.press_at([(ends - 1, "")])
+  player.wait_until(ends - 1)
   expect player.shows(["at stake 10 "])
   player.wait(1)
   expect player.shows(["at stake {points} "]) and player.app.game.routine.jumper.move is none
 }
 
 test "a key that's pressed at the last instant of the count is held too" {
-  var player = after_opening()
+  var player = after_first_hop()
   _ = player.pause_at(110)
   player.wait_ms(1499)
   player.press(" ")
@@ -722,7 +713,7 @@ test "a key that's pressed at the last instant of the count is held too" {
 }
 
 test "a key that arrives together with the end of the count isn't lost" {
-  var player = after_opening()
+  var player = after_first_hop()
   _ = player.pause_at(110)
   player.wait_ms(1499)
   player.session.advance(each(1ms, 5ms))
@@ -732,25 +723,25 @@ test "a key that arrives together with the end of the count isn't lost" {
 }
 
 test "a held key survives another pause, and N or R in a real go, and acts only once" {
-  var player = after_opening()
+  var player = after_first_hop()
   stood = player.pause_at(106)
   player.press(" ")
   player.wait_ms(700)
   if each(false, true) { player.session.resize((79, 24)) } else { player.press("p") }
   player.wait(60)
   player.session.resize((80, 24))
-  player.press("t\r")
+  player.press("t{enter}")
   player.expect_held(stood, :hop, keys: "nr")
   player.expect_count(player.pause_at(128))
 }
 
 test "the Enter that resumes is never held, but a second one is" {
   var player = Player.new()
-  player.press_at([(5, "\r"), (38, " "), (61, " ")])
+  player.press_at([(5, :run_in), (38, :hop), (61, :hop)])
   stood = player.pause_at(83)
-  expect player.is_marked(0)
+  expect player.is_marked(:run_out)
   if each(false, true) {
-    player.press("\r")
+    player.press(enter)
     expect player.shows(["Ready in 3, then run out"])
     player.expect_held(stood, :run_out)
     player.wait(25)
@@ -764,7 +755,7 @@ test "the Enter that resumes is never held, but a second one is" {
 
 test "a held key replaces one that was kept before the pause" {
   var player = Player.new()
-  player.press_at([(0, "\x1b[C"), (50, "\r"), (72, " ")])
+  player.press_at(opening_keys + [(72, :hop)])
   player.expect_held(player.pause_at(73), :turn, keys: "t")
   player.wait(23)
   expect player.app.game.routine.clock == 96 and player.shows(["at stake 30 "])
@@ -794,27 +785,30 @@ test "wherever the pause is, the last key on its mark does what it would have wi
   keys: CountKeys,
 ) {
   set_time_limit(120s)
-  var game = helpers.opening()
+  var game = Game.new()
   tick = 50 + Int(moment) * 7 % 150
-  route = [(83, Move.hop), (106, Move.handspring), (152, Move.hop), (175, Move.run_out)]
-  helpers.press_at(edit game, route.filter(key => key.0 < tick))
+  route = [(83, Move.hop)] + closing_keys
+  helpers.press_at(edit game, opening_keys + route.filter(key => key.0 < tick))
   helpers.play_until(edit game, tick)
   var player = Player.at(App { game, phase: :playing }), unpaused = Player.at(player.app)
-  var marked_lane: Int? = none
+  var last_marked: Move? = none
   _ = player.pause_at(tick)
   for key in keys {
     player.session.advance(1ms * Int(key.delay))
-    lane = Int(key.choice) % 7
-    if lane < 6 and player.is_marked(lane) { marked_lane = lane }
-    player.press(lane_keys.get(lane) else "pp")
+    if inside_moves.get(Int(key.choice) % 7) is some(move) {
+      if player.is_marked(move) { last_marked = move }
+      player.press_for(move)
+    } else {
+      player.press("pp")
+    }
   }
 
   while player.shows(["Ready in"]) { player.session.advance(50ms) }
-  if marked_lane is some(lane) { unpaused.press(lane_keys[lane]) }
+  if last_marked is some(move) { unpaused.press_for(move) }
   expect player.app == unpaused.app
 
   // Nothing trips the jumper before that key's move ends.
-  move = lane_moves[marked_lane else return]
+  move = last_marked else return
   jumper = game.routine.jumper
   player.wait((jumper.move?.ticks else 0) - jumper.elapsed + move.ticks)
   expect player.app.game.routine.outcome is not :tripped(_)
