@@ -13,6 +13,9 @@ pub const left_arrow = "\x1b[D"
 pub const right_arrow = "\x1b[C"
 pub const end_key = "\x1b[F"
 
+// The screen column of the line, which is the present tick in each lane.
+const line_column = 31
+
 // What's typed for a move, and the label and the screen row of its lane.
 pub data Key { typed: Text, label: Text, row: Int }
 
@@ -39,33 +42,37 @@ pub fn Player.screen(edit self) -> Text {
   @session.render((edit provider) => with ui.View = edit provider { view.show(edit @app) }).text()
 }
 
+// Whether all of `texts` are on the screen.
 pub fn Player.shows(edit self, texts: [Str]) -> Bool {
   screen = @screen()
   texts.all(text => screen.contains(text))
 }
 
-// Reads what's on the line in the lane for `move`.
-pub fn Player.is_marked(edit self, move: Move) -> Bool {
-  @screen().lines()[key_for(move).row].char_list()[31] is '▆' | '●'
+// The row of the screen that has the lane for `move`.
+fn Player.lane(edit self, move: Move) -> Text {
+  key = key_for(move)
+  lane = Text(@screen().lines()[key.row])
+  expect lane.starts_with(" {key.label} ")
+  lane
 }
 
-// The ticks of the go that have a mark in the Space lane.
-pub fn Player.hop_marks(edit self) -> List<Int> {
+// Reads a move's ticks from its lane.
+pub fn Player.stated_ticks(edit self, move: Move) -> Int {
+  @lane(move).words().filter_map(word => word.to_int())[0]
+}
+
+// The ticks of the go that have a mark in the lane for `move`.
+pub fn Player.marks(edit self, move: Move) -> List<Int> {
   var ticks = List<Int>()
-  for ahead, char in @screen().lines()[19].char_list()[31..] {
+  for ahead, char in @lane(move).char_list()[line_column..] {
     if char is '▆' | '●' { ticks.push(@app.game.routine.clock + ahead) }
   }
 
   ticks
 }
 
-// Reads a move's ticks from its lane.
-pub fn Player.stated_ticks(edit self, move: Move) -> Int {
-  key = key_for(move).label
-  screen = @screen()
-  lane = screen.lines().first_where(line => line.starts_with(" {key} ")) else panic("no lane")
-  lane.words().filter_map(word => word.to_int())[0]
-}
+// Whether the lane for `move` has a mark on the line.
+pub fn Player.is_marked(edit self, move: Move) -> Bool { @marks(move).has(@app.game.routine.clock) }
 
 pub fn Player.press(edit self, keys: Str) {
   @session.send_keys(keys)

@@ -4,8 +4,8 @@ import ./player { Player, end_key, enter, inside_moves, key_for, left_arrow, rig
 
 test "the ropes turn, seen from the side and the end" {
   var player = Player.new()
+  expect player.shows(["from the side", "from the end"])
   before = player.screen()
-  expect before.contains("from the side") and before.contains("from the end")
   player.wait(3)
   expect player.screen() != before
 }
@@ -35,7 +35,7 @@ test "each key starts its move, with Caps Lock too" {
 test "the ropes pass 80 times a minute at a pace of 80, however many keys are pressed" {
   keys = each("", "t", "n")
   var player = Player.new()
-  expect player.screen().contains("pace 80")
+  expect player.shows(["pace 80"])
   var passes = 0
   for _ in 0..305 {
     rope = helpers.next_rope(player.app.game.routine)
@@ -80,7 +80,7 @@ test "the timing screen's seconds are those of a clock" {
     }
   }
 
-  expect player.screen().contains("4 ropes jumped in {(F64(ms) / 1000.0).to_fixed(1)}s")
+  expect player.shows(["4 ropes jumped in {(F64(ms) / 1000.0).to_fixed(1)}s"])
 }
 
 test "Enter in the last ticks of the run in starts the run out" {
@@ -108,7 +108,7 @@ fn land_by_turner(keys: Str) -> Player {
 test "a key in a move's last ticks says why it's refused, if there's no room where that lands" {
   var player = land_by_turner(each("h", right_arrow))
   expect player.app.game.routine.jumper.move is none
-  expect player.screen().contains("you're too near the turner")
+  expect player.shows(["you're too near the turner"])
 }
 
 test "a key that's refused doesn't cancel one that was kept" {
@@ -124,20 +124,20 @@ test "of two keys that are kept, the later counts" {
 test "a game goes from a clean exit through two trips to a new game, which keeps the best score" {
   var player = Player.new()
   player.play([:run_in, :hop, :turn])
-  expect player.screen().contains("at stake 40") and player.screen().contains("banked 0")
+  expect player.shows(["at stake 40", "banked 0"])
   player.play([:run_out])
-  expect player.screen().contains("Clean exit! 40 points banked.")
+  expect player.shows(["Clean exit! 40 points banked."])
   for go in 2..=3 {
     player.press("n")
     player.play([:run_in, :hop])
     player.wait(30)
-    expect player.screen().contains("go {go}/3") and player.screen().contains("banked 40")
-    expect player.screen().contains("The orange rope caught you standing. 10 points lost.")
+    expect player.shows(["go {go}/3", "banked 40"])
+    expect player.shows(["The orange rope caught you standing. 10 points lost."])
   }
 
-  expect player.screen().contains("Game over, with 40 points.")
+  expect player.shows(["Game over, with 40 points."])
   player.press("n")
-  expect ["go 1/3", "banked 0", "best 40"].all(text => player.screen().contains(text))
+  expect player.shows(["go 1/3", "banked 0", "best 40"])
 }
 
 test "N does nothing until a go has ended, even in the last one" {
@@ -150,7 +150,7 @@ test "N does nothing until a go has ended, even in the last one" {
       player.play([move])
     }
 
-    expect player.screen().contains("Clean exit! 40 points banked.")
+    expect player.shows(["Clean exit! 40 points banked."])
     player.press("n")
   }
 
@@ -162,22 +162,22 @@ test "a clean exit shows the routine's timing, which scrolls if it's long" {
   player.play([:run_in, :turn])
   for _ in 0..25 { player.play([:hop]) }
   player.play([:run_out])
-  expect player.screen().contains("28 ropes jumped in")
-  expect player.screen().contains("turn           21  ·····●·····  on time")
-  expect not player.screen().contains("run out")
+  expect player.shows(["28 ropes jumped in"])
+  expect player.shows(["turn           21  ·····●·····  on time"])
+  expect not player.shows(["run out"])
   player.press(end_key)
-  expect player.screen().contains("run out")
+  expect player.shows(["run out"])
 }
 
 test "the game opens on the rules, which fit the screen" {
   var player = Player.at(App.new())
-  expect player.screen().contains("Enter plays") and not player.screen().contains("…")
-  expect player.screen().contains("handspring, two spots forward and usually over two passes")
-  expect ["a mark is on the line", "R goes"].all(text => player.screen().contains(text))
-  expect player.screen().contains("Q quits. A jumper who pauses is counted back in.")
+  expect player.shows(["Enter plays"]) and not player.shows(["…"])
+  expect player.shows(["handspring, two spots forward and usually over two passes"])
+  expect player.shows(["a mark is on the line", "R goes"])
+  expect player.shows(["Q quits. A jumper who pauses is counted back in."])
   player.press(enter)
-  expect player.screen().contains("from the side") and player.app.game.routine.jumper.move is none
-  expect not player.screen().contains("Ready in")
+  expect player.shows(["from the side"]) and player.app.game.routine.jumper.move is none
+  expect not player.shows(["Ready in"])
 }
 
 test "a pause or a small terminal stops the ropes until the player carries on" {
@@ -187,7 +187,7 @@ test "a pause or a small terminal stops the ropes until the player carries on" {
   size = each((80, 24), (79, 24), (80, 23))
   if size == (80, 24) { player.press("p") } else { player.session.resize(size) }
   player.wait(60)
-  expect player.screen().contains("at least 80 by 24") == (size != (80, 24))
+  expect player.shows(["at least 80 by 24"]) == (size != (80, 24))
   player.session.resize((80, 24))
   player.wait(60)
   player.press("p")
@@ -214,30 +214,30 @@ test "the top row shows the turners' pace, its trend and their energy, and what'
     player.wait(Move.hop.ticks)
   }
 
-  expect player.screen().contains("at stake 15 ")
-  expect player.screen().contains("pace {player.app.game.routine.turners.pace}{trend}")
-  expect player.screen().contains("energy ██████████")
+  expect player.shows(["at stake 15 "])
+  expect player.shows(["pace {player.app.game.routine.turners.pace}{trend}"])
+  expect player.shows(["energy ██████████"])
   for _ in 0..16 { player.play([:hop]) }
-  expect player.screen().contains("energy ████████░░")
+  expect player.shows(["energy ████████░░"])
   player.wait(40)
-  expect player.screen().contains("at stake 0 ")
+  expect player.shows(["at stake 0 "])
 }
 
 test "a key that's refused says why, for a moment" {
   var player = Player.new()
   player.press("h")
-  expect player.screen().contains("Press Enter to run in")
+  expect player.shows(["Press Enter to run in"])
   player.wait(notice_ticks + 1)
-  expect not player.screen().contains("Press Enter to run in")
+  expect not player.shows(["Press Enter to run in"])
 }
 
 test "a new go doesn't open with the reason for a key that was refused in the last one" {
   var player = land_by_turner("")
   player.press("h")
   player.wait(25)
-  expect player.screen().contains("rope caught you")
+  expect player.shows(["rope caught you"])
   player.press("n")
-  expect player.screen().contains("go 2/3") and not player.screen().contains("too near the turner")
+  expect player.shows(["go 2/3"]) and not player.shows(["too near the turner"])
 }
 
 test "any keys can be pressed on a screen of any size" (choices: List<u8>, columns: u8, rows: u8) {
@@ -277,10 +277,10 @@ fn after_early_handspring() -> Player {
 
 test "a trip during a move shows its verdict, until the next go" {
   var player = after_early_handspring()
-  expect player.app.game.routine.clock == 134 and player.screen().contains("10 points lost.")
-  expect player.screen().contains("Your handspring was 4 ticks early.")
+  expect player.app.game.routine.clock == 134 and player.shows(["10 points lost."])
+  expect player.shows(["Your handspring was 4 ticks early."])
   player.press("n")
-  expect not player.screen().contains("Your handspring")
+  expect not player.shows(["Your handspring"])
 }
 
 test "a trip on a move's last tick is during it, and one on the next tick is while standing" {
@@ -288,8 +288,8 @@ test "a trip on a move's last tick is during it, and one on the next tick is whi
   var player = Player.new()
   player.press_at(opening_keys + [(tick, :hop)])
   player.wait(20)
-  expect player.app.game.routine.clock == 90 and player.screen().contains("caught you {how}.")
-  expect player.screen().contains("Your hop was {early} ticks early.")
+  expect player.app.game.routine.clock == 90 and player.shows(["caught you {how}."])
+  expect player.shows(["Your hop was {early} ticks early."])
 }
 
 test "R after a trip starts practice, whose first tick is a fifteenth of a second later" {
@@ -388,11 +388,7 @@ test "a jumper who resumes is counted in, and play then goes on from the same ti
   stood = player.pause_at(97)
   expect player.shows(["Ready in 3", "at stake 10 "]) and not player.shows(["Jump every rope"])
   expect player.app.game.routine.clock == 97 and player.app.game.routine.turners.energy == 974
-  hop_lane = player.screen().lines()[19].char_list()
-  for tick in 97..=120 {
-    expect (hop_lane[31 + tick - 97] is '▆' | '●') == (102 <= tick <= 110)
-  }
-
+  expect player.marks(:hop).filter(tick => tick <= 120) == List.filled_by(9, at => 102 + at)
   player.expect_count(stood)
   expect player.shows(["Jump every rope"])
   expect player.ticks_in(499) == 14 and not player.shows(["caught you"])
@@ -600,7 +596,7 @@ test "R goes back to before a hop that was too early to jump a rope" {
   hops: List<(Int, Move)> = each([(30, :hop)], [(25, :hop)], [(30, :hop), (42, :hop)])
   var player = tripped_at(45, [(5, :run_in)] + hops)
   player.expect_practice(5, :run_in)
-  expect player.hop_marks() == List.filled_by(10, at => 34 + at)
+  expect player.marks(:hop) == List.filled_by(10, at => 34 + at)
 }
 
 test "the same early hop in practice goes back to the same place, which has a clean exit" {
@@ -657,11 +653,11 @@ test "a hop that jumped no rope gets the verdict for the trip after it, in pract
   (tick, early) = each((30, 4), (25, 9))
   var player = tripped_at(45, [(5, :run_in), (tick, :hop)])
   words = ["The blue rope caught you standing.", "Your hop was {early} ticks early."]
-  expect words.all(text => player.shows([text]))
+  expect player.shows(words)
   player.press("r")
   player.press_at([(tick, :hop)])
   player.wait_until(45)
-  expect player.shows(["PRACTICE"]) and words.all(text => player.shows([text]))
+  expect player.shows(["PRACTICE"]) and player.shows(words)
 }
 
 test "the verdict is for the first move after where R goes, even if a later one trips" {

@@ -16,6 +16,9 @@ type Mistimed {}
 
 const prompt = "ready>"
 
+// The screen column of the line, which is the present tick in each lane.
+const line_column = 31
+
 fn Shell.screen(self) -> Text { @pane.frame(0).text() }
 
 fn Shell.type_keys(self, keys: Str) { @terminal.add(keys.bytes) }
@@ -66,7 +69,7 @@ fn Shell.play_until(edit self, is_ready: fn(Str) -> Bool) {
 // A lane from its line on, with a character for each tick.
 fn lane(screen: Str, key: Str) -> List<Char> {
   line = screen.lines().first_where(line => line.starts_with(" {key} ")) else return []
-  copy line.char_list()[31..]
+  copy line.char_list()[line_column..]
 }
 
 // Whether a lane's dot is on the line, or about to be.
