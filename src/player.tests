@@ -140,3 +140,11 @@ pub fn Player.pause_at(edit self, tick: Int) -> Text {
   @press(enter)
   stood
 }
+
+// The opening, a hop, and a handspring that's too early.
+pub fn after_early_handspring() -> Player {
+  var player = Player.new()
+  player.press_at(helpers.opening_keys + [(83, :hop), (102, :handspring)])
+  player.wait(40)
+  player
+}
