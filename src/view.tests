@@ -1,6 +1,20 @@
+// The screen and the keys in ordinary play. count.tests and practice.tests have the rest.
 import extra/tui
 import ./helpers
 import ./player { Player, end_key, enter, inside_moves, key_for, left_arrow, right_arrow }
+
+// ---- The screen ----
+
+test "the game opens on the rules, which fit the screen" {
+  var player = Player.at(App.new())
+  expect player.shows(["Enter plays"]) and not player.shows(["…"])
+  expect player.shows(["handspring, two spots forward and usually over two passes"])
+  expect player.shows(["a mark is on the line", "R goes"])
+  expect player.shows(["Q quits. A jumper who pauses is counted back in."])
+  player.press(enter)
+  expect player.shows(["from the side"]) and player.app.game.routine.jumper.move is none
+  expect not player.shows(["Ready in"])
+}
 
 test "the ropes turn, seen from the side and the end" {
   var player = Player.new()
@@ -23,14 +37,50 @@ test "the screen shows the playground as it is after each tick, up to the trip" 
   expect player.app.game.routine.outcome is :tripped(_)
 }
 
-test "each key starts its move, with Caps Lock too" {
-  move = each(inside_moves)
-  key = key_for(move).typed
+test "the top row shows the turners' pace, its trend and their energy, and what's at stake" {
+  (late, trend) = each((-3, "↑"), (3, "↓"))
   var player = Player.new()
   player.play([:run_in])
-  player.press(each(key, key.upper_ascii()))
-  expect player.app.game.routine.jumper.move == move
+  for _ in 0..2 {
+    player.wait_for(:hop, late)
+    player.press(" ")
+    player.wait(Move.hop.ticks)
+  }
+
+  expect player.shows(["at stake 15 "])
+  expect player.shows(["pace {player.app.game.routine.turners.pace}{trend}"])
+  expect player.shows(["energy ██████████"])
+  for _ in 0..16 { player.play([:hop]) }
+  expect player.shows(["energy ████████░░"])
+  player.wait(40)
+  expect player.shows(["at stake 0 "])
 }
+
+test "a larger terminal shows the same screen, in its middle" {
+  var player = Player.new()
+  small = player.screen()
+  player.session.resize((100, 30))
+  large = player.screen()
+  for row, line in small.lines() {
+    expect large.lines()[row + 3].trim_end() == "{" ".repeat(10)}{line}".trim_end()
+  }
+}
+
+test "any keys can be pressed on a screen of any size" (choices: List<u8>, columns: u8, rows: u8) {
+  var player = Player.new()
+  player.play([:run_in])
+  for choice in choices.first_items(20) {
+    player.press([enter, " ", right_arrow, left_arrow, "t", "h", "n", "p", "r"][choice % 9])
+    player.wait(Int(choice) / 8)
+    expect player.app.best >= player.app.game.banked
+  }
+
+  player.session.resize((Int(columns), Int(rows)))
+  player.press("q")
+  expect player.session.has_quit()
+}
+
+// ---- Time ----
 
 test "the ropes pass 80 times a minute at a pace of 80, however many keys are pressed" {
   keys = each("", "t", "n")
@@ -83,15 +133,7 @@ test "the timing screen's seconds are those of a clock" {
   expect player.shows(["4 ropes jumped in {(F64(ms) / 1000.0).to_fixed(1)}s"])
 }
 
-test "Enter in the last ticks of the run in starts the run out" {
-  var player = Player.new()
-  player.wait_for(:run_in, late: 3)
-  player.press(enter)
-  player.wait(Move.run_in.ticks - 1)
-  player.press(enter)
-  player.wait(1)
-  expect player.app.game.routine.jumper.move == :run_out
-}
+// ---- Keys that start a move, or are kept ----
 
 // Presses `keys` in the last ticks of a side hop to the last spot, and lets the jumper land.
 fn land_by_turner(keys: Str) -> Player {
@@ -105,6 +147,53 @@ fn land_by_turner(keys: Str) -> Player {
   player
 }
 
+test "each key starts its move, with Caps Lock too" {
+  move = each(inside_moves)
+  key = key_for(move).typed
+  var player = Player.new()
+  player.play([:run_in])
+  player.press(each(key, key.upper_ascii()))
+  expect player.app.game.routine.jumper.move == move
+}
+
+test "a key gets its move done even at the last instant that its mark is on the line" {
+  move = each(inside_moves)
+  var player = Player.new()
+  player.play([:run_in])
+  while not player.is_marked(move) { player.wait(1) }
+  while player.app.game.forecast.mark(move, 1) is not :blank { player.wait(1) }
+  expect player.is_marked(move)
+  player.session.advance(tick_time - 1ms)
+  player.press_for(move)
+  player.wait(move.ticks)
+  expect player.app.game.routine.steps.map(step => step.move) == [:run_in, move]
+}
+
+test "Enter in the last ticks of the run in starts the run out" {
+  var player = Player.new()
+  player.wait_for(:run_in, late: 3)
+  player.press(enter)
+  player.wait(Move.run_in.ticks - 1)
+  player.press(enter)
+  player.wait(1)
+  expect player.app.game.routine.jumper.move == :run_out
+}
+
+test "of two keys that are kept, the later counts" {
+  player = land_by_turner("t ")
+  expect player.app.game.routine.jumper.move == :hop
+}
+
+// ---- Keys that are refused ----
+
+test "a key that's refused says why, for a moment" {
+  var player = Player.new()
+  player.press("h")
+  expect player.shows(["Press Enter to run in"])
+  player.wait(notice_ticks + 1)
+  expect not player.shows(["Press Enter to run in"])
+}
+
 test "a key in a move's last ticks says why it's refused, if there's no room where that lands" {
   var player = land_by_turner(each("h", right_arrow))
   expect player.app.game.routine.jumper.move is none
@@ -116,28 +205,27 @@ test "a key that's refused doesn't cancel one that was kept" {
   expect player.app.game.routine.jumper.move == :turn
 }
 
-test "of two keys that are kept, the later counts" {
-  player = land_by_turner("t ")
-  expect player.app.game.routine.jumper.move == :hop
+test "a new go doesn't open with the reason for a key that was refused in the last one" {
+  var player = land_by_turner("")
+  player.press("h")
+  player.wait(25)
+  expect player.shows(["rope caught you"])
+  player.press("n")
+  expect player.shows(["go 2/3"]) and not player.shows(["too near the turner"])
 }
 
-test "a game goes from a clean exit through two trips to a new game, which keeps the best score" {
-  var player = Player.new()
-  player.play([:run_in, :hop, :turn])
-  expect player.shows(["at stake 40", "banked 0"])
-  player.play([:run_out])
-  expect player.shows(["Clean exit! 40 points banked."])
-  for go in 2..=3 {
-    player.press("n")
-    player.play([:run_in, :hop])
-    player.wait(30)
-    expect player.shows(["go {go}/3", "banked 40"])
-    expect player.shows(["The orange rope caught you standing. 10 points lost."])
-  }
+// ---- From one go to the next ----
 
-  expect player.shows(["Game over, with 40 points."])
-  player.press("n")
-  expect player.shows(["go 1/3", "banked 0", "best 40"])
+test "a clean exit shows the routine's timing, which scrolls if it's long" {
+  var player = Player.new()
+  player.play([:run_in, :turn])
+  for _ in 0..25 { player.play([:hop]) }
+  player.play([:run_out])
+  expect player.shows(["28 ropes jumped in"])
+  expect player.shows(["turn           21  ·····●·····  on time"])
+  expect not player.shows(["run out"])
+  player.press(end_key)
+  expect player.shows(["run out"])
 }
 
 test "N does nothing until a go has ended, even in the last one" {
@@ -157,98 +245,21 @@ test "N does nothing until a go has ended, even in the last one" {
   expect player.app.best == 120
 }
 
-test "a clean exit shows the routine's timing, which scrolls if it's long" {
+test "a game goes from a clean exit through two trips to a new game, which keeps the best score" {
   var player = Player.new()
-  player.play([:run_in, :turn])
-  for _ in 0..25 { player.play([:hop]) }
+  player.play([:run_in, :hop, :turn])
+  expect player.shows(["at stake 40", "banked 0"])
   player.play([:run_out])
-  expect player.shows(["28 ropes jumped in"])
-  expect player.shows(["turn           21  ·····●·····  on time"])
-  expect not player.shows(["run out"])
-  player.press(end_key)
-  expect player.shows(["run out"])
-}
-
-test "the game opens on the rules, which fit the screen" {
-  var player = Player.at(App.new())
-  expect player.shows(["Enter plays"]) and not player.shows(["…"])
-  expect player.shows(["handspring, two spots forward and usually over two passes"])
-  expect player.shows(["a mark is on the line", "R goes"])
-  expect player.shows(["Q quits. A jumper who pauses is counted back in."])
-  player.press(enter)
-  expect player.shows(["from the side"]) and player.app.game.routine.jumper.move is none
-  expect not player.shows(["Ready in"])
-}
-
-test "a larger terminal shows the same screen, in its middle" {
-  var player = Player.new()
-  small = player.screen()
-  player.session.resize((100, 30))
-  large = player.screen()
-  for row, line in small.lines() {
-    expect large.lines()[row + 3].trim_end() == "{" ".repeat(10)}{line}".trim_end()
-  }
-}
-
-test "the top row shows the turners' pace, its trend and their energy, and what's at stake" {
-  (late, trend) = each((-3, "↑"), (3, "↓"))
-  var player = Player.new()
-  player.play([:run_in])
-  for _ in 0..2 {
-    player.wait_for(:hop, late)
-    player.press(" ")
-    player.wait(Move.hop.ticks)
+  expect player.shows(["Clean exit! 40 points banked."])
+  for go in 2..=3 {
+    player.press("n")
+    player.play([:run_in, :hop])
+    player.wait(30)
+    expect player.shows(["go {go}/3", "banked 40"])
+    expect player.shows(["The orange rope caught you standing. 10 points lost."])
   }
 
-  expect player.shows(["at stake 15 "])
-  expect player.shows(["pace {player.app.game.routine.turners.pace}{trend}"])
-  expect player.shows(["energy ██████████"])
-  for _ in 0..16 { player.play([:hop]) }
-  expect player.shows(["energy ████████░░"])
-  player.wait(40)
-  expect player.shows(["at stake 0 "])
-}
-
-test "a key that's refused says why, for a moment" {
-  var player = Player.new()
-  player.press("h")
-  expect player.shows(["Press Enter to run in"])
-  player.wait(notice_ticks + 1)
-  expect not player.shows(["Press Enter to run in"])
-}
-
-test "a new go doesn't open with the reason for a key that was refused in the last one" {
-  var player = land_by_turner("")
-  player.press("h")
-  player.wait(25)
-  expect player.shows(["rope caught you"])
+  expect player.shows(["Game over, with 40 points."])
   player.press("n")
-  expect player.shows(["go 2/3"]) and not player.shows(["too near the turner"])
-}
-
-test "any keys can be pressed on a screen of any size" (choices: List<u8>, columns: u8, rows: u8) {
-  var player = Player.new()
-  player.play([:run_in])
-  for choice in choices.first_items(20) {
-    player.press([enter, " ", right_arrow, left_arrow, "t", "h", "n", "p", "r"][choice % 9])
-    player.wait(Int(choice) / 8)
-    expect player.app.best >= player.app.game.banked
-  }
-
-  player.session.resize((Int(columns), Int(rows)))
-  player.press("q")
-  expect player.session.has_quit()
-}
-
-test "a key gets its move done even at the last instant that its mark is on the line" {
-  move = each(inside_moves)
-  var player = Player.new()
-  player.play([:run_in])
-  while not player.is_marked(move) { player.wait(1) }
-  while player.app.game.forecast.mark(move, 1) is not :blank { player.wait(1) }
-  expect player.is_marked(move)
-  player.session.advance(tick_time - 1ms)
-  player.press_for(move)
-  player.wait(move.ticks)
-  expect player.app.game.routine.steps.map(step => step.move) == [:run_in, move]
+  expect player.shows(["go 1/3", "banked 0", "best 40"])
 }
