@@ -44,6 +44,22 @@ test "it says so if there's no terminal" {
   expect main() == 1 and Log.lines.any(line => line.contains("can't use the terminal"))
 }
 
+test "--help says what the program is" {
+  Env.arguments = ["--help"]
+
+  // Printing the help ends the program, so main runs in a task of its own.
+  tasks.each_index(1, _ => { _ = main() })
+  expect tasks.Exit.quit.calls.map(call => call.args.code) == [0]
+  expect Stdout.out.utf8_lossy().lines()[..2]
+    == ["usage: ropes", "A game of double Dutch, for a terminal of at least 80 by 24."]
+}
+
+test "an operand is refused" {
+  Env.arguments = ["x"]
+  expect main() == 2 and Stdout.out.is_empty()
+  expect Log.lines == ["ropes: it doesn't take any operands (see --help)"]
+}
+
 // What a terminal would be showing by now, which is nothing while the shell has it.
 fn screen() -> Text {
   var pane = tui.Pane.new(80, 24, 0)

@@ -1,5 +1,6 @@
 // Somebody at the keyboard, for the tests of the view. A Session runs it with no terminal.
 import extra/term_ui as ui
+import extra/tui
 import ./game { Game }
 import ./helpers
 import ./moves { Move }
@@ -38,14 +39,22 @@ pub fn Player.at(app: App) -> Player { Player { app, session: ui.Session.new((80
 // A new game that's past its opening screen.
 pub fn Player.new() -> Player { Player.at(App { game: Game.new(), phase: :playing }) }
 
-pub fn Player.screen(edit self) -> Text {
-  @session.render((edit provider) => with ui.View = edit provider { view.show(edit @app) }).text()
+fn Player.frame(edit self) -> tui.Frame {
+  @session.render((edit provider) => with ui.View = edit provider { view.show(edit @app) })
 }
+
+pub fn Player.screen(edit self) -> Text { @frame().text() }
 
 // Whether all of `texts` are on the screen.
 pub fn Player.shows(edit self, texts: [Str]) -> Bool {
   screen = @screen()
   texts.all(text => screen.contains(text))
+}
+
+// The style of `text`, which has to be on that row of the screen, all in one style.
+pub fn Player.style_of(edit self, text: Str, row: Int) -> tui.Style {
+  runs = @frame().runs()
+  runs[row].first_where(run => run.text.contains(text))?.style else panic("{text} isn't there")
 }
 
 // The row of the screen that has the lane for `move`.

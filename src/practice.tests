@@ -32,6 +32,21 @@ test "a trip during a move shows its verdict, until the next go" {
   expect not player.shows(["Your handspring"])
 }
 
+test "a hop by the turner is caught on the way up if it's late, and on the way down if it's early" {
+  (hop, trip, way, side) = each((86, 89, "up", "late"), (81, 92, "down", "early"))
+  keys: List<(Int, Move)> = [(0, :hop_right), (15, :hop_right), (30, :hop_right), (50, :run_in)]
+  var player = tripped_at(trip, keys + [(hop, :hop)])
+  expect player.shows(["The blue rope caught you on the way {way}.", "Your hop was 1 tick {side}."])
+}
+
+test "a jumper can be caught running in, or running out" {
+  var player = tripped_at(39, [(35, :run_in)])
+  expect player.shows(["The blue rope caught you running in.", "Your run in was 11 ticks early."])
+  player = tripped_at(82, [(5, :run_in), (38, :hop), (61, :run_out)])
+  expect player.shows(["The blue rope caught you running out. 10 points lost."])
+  expect player.shows(["No moment was safe for that run out."])
+}
+
 test "a trip on a move's last tick is during it, and one on the next tick is while standing" {
   (tick, how, early) = each((76, "after you landed", 3), (75, "standing", 4))
   var player = Player.new()
@@ -115,6 +130,18 @@ test "R after a trip starts practice, whose first tick is a fifteenth of a secon
   expect player.shows(["PRACTICE", "half speed", "at stake 0", "go 1/3"])
   expect player.app.game.routine.clock == 83 and not player.shows(["Your handspring"])
   expect player.ticks_in(66) == 0 and player.ticks_in(1) == 1
+}
+
+test "practice says what to do, and that it banks nothing" {
+  var player = Player.new()
+  player.press_at([(5, :run_in), (38, :hop)])
+  player.wait(30)
+  player.press("r")
+  expect player.shows([
+    "PRACTICE  Jump every rope, and run out over the blue one.",
+    "Press a key while its mark is on the line.",
+    "This is half speed, and banks nothing. Press N for your next go.",
+  ])
 }
 
 test "a trip in practice shows its verdict, and R goes back again" {

@@ -56,6 +56,31 @@ test "the top row shows the turners' pace, its trend and their energy, and what'
   expect player.shows(["at stake 0 "])
 }
 
+test "the energy bar turns to the red of a trip when it's down to three blocks" {
+  var player = Player.new()
+  player.play([Move.run_in] + List.filled(52, Move.hop))
+  expect player.shows(["energy ████░"]) and player.style_of("████", row: 0) == Ink.turner.style()
+  player.play([:hop])
+  expect player.shows(["energy ███░"]) and player.style_of("███", row: 0) == Ink.contact.style()
+  expect player.app.game.routine.steps.map(step => step.lateness) == List.filled(54, [0])
+}
+
+// The style of each lane's label, from the top.
+fn Player.label_styles(edit self) -> List<tui.Style> {
+  inside_moves.map(move => @style_of(key_for(move).label, key_for(move).row))
+}
+
+test "a lane's label is bold during its move, plain if its move can start, and otherwise faint" {
+  (bold, plain, faint) = (tui.Style { bold: true }, tui.Style {}, Ink.faint.style())
+  var player = Player.new()
+  expect player.label_styles() == [plain, faint, plain, plain, faint, faint]
+  player.press_at([(5, :run_in)])
+  player.wait_until(10)
+  expect player.label_styles() == [bold, faint, faint, faint, faint, faint]
+  player.wait_until(30)
+  expect player.label_styles() == List.filled(6, plain)
+}
+
 test "a larger terminal shows the same screen, in its middle" {
   var player = Player.new()
   small = player.screen()
@@ -186,12 +211,21 @@ test "of two keys that are kept, the later counts" {
 
 // ---- Keys that are refused ----
 
-test "a key that's refused says why, for a moment" {
+test "a key that's refused says why, until the 46th tick after it" {
   var player = Player.new()
-  player.press("h")
-  expect player.shows(["Press Enter to run in"])
-  player.wait(notice_ticks + 1)
+  player.press(each(" ", "h"))
+  notice = "Tricks are for inside the ropes. Press Enter to run in."
+  expect player.shows([notice])
+  player.wait_until(45)
+  expect player.shows([notice])
+  player.wait_until(46)
   expect not player.shows(["Press Enter to run in"])
+}
+
+test "a side hop past the last spot says that there's no room" {
+  var player = Player.new()
+  player.press_at([0, 15, 30, 45].map(tick => (tick, Move.hop_right)))
+  expect player.shows(["There's no room for that side hop: you're too near the turner."])
 }
 
 test "a key in a move's last ticks says why it's refused, if there's no room where that lands" {
@@ -226,6 +260,26 @@ test "a clean exit shows the routine's timing, which scrolls if it's long" {
   expect not player.shows(["run out"])
   player.press(end_key)
   expect player.shows(["run out"])
+}
+
+test "a row of the timing is green within a tick of on time, and dim if it jumped no rope" {
+  var player = Player.new()
+  player.press_at([(5, :run_in), (34, :hop), (48, :hop), (62, :hop), (84, :run_out)])
+  player.wait_until(108)
+  expect not player.shows(["Clean exit!"])
+  player.wait_until(109)
+  expect player.shows(["Clean exit! 15 points banked."]) and player.app.game.banked == 15
+
+  (green, plain, dim) = (tui.Style { color: :green }, tui.Style {}, tui.Style { dim: true })
+  rows = [
+    ("on time", green),
+    ("4 early", plain),
+    ("no rope", dim),
+    ("1 late", green),
+    ("1 late", green),
+  ]
+  first_row = 8
+  for at, (words, style) in rows { expect player.style_of(words, first_row + at) == style }
 }
 
 test "N does nothing until a go has ended, even in the last one" {
