@@ -1,5 +1,6 @@
 import ./helpers { enter_at, leave, perform, perform_in_time, turned_to, wait, wait_for }
 import ./jumper { Refusal }
+import ./ropes { Dot, Swing }
 import ./turners { fastest_pace, full_energy, slowest_pace }
 
 fn fresh() -> Routine { Routine.new(Turners.new()) }
