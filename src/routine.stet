@@ -5,7 +5,7 @@ import ./jumper { Jumper }
 import ./moves { Move, air_ticks }
 import ./ropes { Rope }
 import ./scoring
-import ./turners { Pace, Turners, has_one_more_jump }
+import ./turners { Pace, Turners, follows_jumper, has_passed, is_gradual, is_within_a_tick }
 
 pub type Outcome = playing | tripped(Contact) | clean
 
@@ -51,7 +51,7 @@ pub fn Routine.new(turners: Turners) -> Routine {
   claim result.outcome is :playing and result.turners == turners
   claim not result.jumper.is_inside and result.jumper.move is none and result.next_move is none
   claim result.steps.is_empty() and result.lateness.is_empty()
-  claim if turners.asked.is_empty() { result.turners.is_steady() }
+  claim if turners.asked.is_empty() { result.turners.wants_no_change() }
 
   jumper = Jumper.new()
   Routine { jumper, body: figure.body(jumper), turners }
@@ -141,52 +141,6 @@ fn Routine.record(edit self, move: Move) {
   @steps.push(Frozen.of(step))
 }
 
-// Whether a rope has passed the bottom between two states of the turners, at most a tick apart.
-spec fn has_passed(before: Turners, after: Turners) -> Bool {
-  (before.swing().angle < ropes.half_turn) != (after.swing().angle < ropes.half_turn)
-}
-
-// Whether the ropes have turned by no more than one tick's worth.
-spec fn is_within_a_tick(before: Turners, after: Turners) -> Bool {
-  (after.swing().angle - before.swing().angle).floor_mod(ropes.full_turn) <= before.pace
-}
-
-// The pace changes only at a pass. It then goes 1 to 3 nearer to the target that the turners had
-// before that pass, unless it's there already.
-spec fn is_gradual(before: Turners, after: Turners) -> Bool {
-  (pace, target) = (before.pace, before.target_pace())
-  if not has_passed(before, after) or pace == target {
-    after.pace == pace
-  } else if pace < target {
-    pace < after.pace <= min(pace + 3, target)
-  } else {
-    max(pace - 3, target) <= after.pace < pace
-  }
-}
-
-// The turners tire just when a rope passes with the jumper in, and they remember a jump just when
-// the jumper is also in the air. One that's at its peak is on time, and replaces all the others.
-spec fn follows_jumper(before: Turners, after: Turners, jumper: Jumper) -> Bool {
-  is_for_jumper = has_passed(before, after) and (jumper.is_inside or jumper.move == :run_in)
-  is_energy_right = if is_for_jumper and before.energy > 0 {
-    after.energy < before.energy
-  } else {
-    after.energy == before.energy
-  }
-
-  is_memory_right = if is_for_jumper and jumper.is_in_the_air() {
-    if jumper.is_at_the_peak() {
-      after.is_holding()
-    } else {
-      has_one_more_jump(before.asked, after.asked)
-    }
-  } else {
-    after.asked == before.asked
-  }
-
-  is_energy_right and is_memory_right
-}
-
 // A move is credited with a rope just when one passes under its leap.
 spec fn notes_leap(before: Routine, after: Routine) -> Bool {
   jumper = after.jumper
@@ -197,15 +151,15 @@ spec fn notes_leap(before: Routine, after: Routine) -> Bool {
   }
 }
 
-// A jump that's on time steadies the turners, and only one that's early or late upsets them. While
-// they're steady, the pace changes only when they're too tired to keep it up.
-spec fn holds_pace(before: Routine, after: Routine) -> Bool {
+// After a jump that's on time, the turners want no change until one is early or late. While they
+// want none, the pace changes only when they're too tired to keep it up.
+spec fn keeps_pace_after_on_time_jump(before: Routine, after: Routine) -> Bool {
   (was, now) = (before.turners, after.turners)
   is_on_time = after.lateness == before.lateness + [0]
   has_jumped = after.lateness.size > before.lateness.size
   is_pace_held = now.pace == was.pace or now.pace == was.pace_kept_up()
-  (now.is_steady() or not is_on_time)
-    and (not was.is_steady() or (is_pace_held and (now.is_steady() or has_jumped)))
+  (now.wants_no_change() or not is_on_time)
+    and (not was.wants_no_change() or (is_pace_held and (now.wants_no_change() or has_jumped)))
 }
 
 // Turns the ropes for one tick. If one meets the body, they stop right there, so the screen shows
@@ -225,7 +179,7 @@ fn Routine.sweep(edit self) -> Contact? {
 
   claim is_within_a_tick(old @turners, @turners) and notes_leap(old self, self)
   claim @jumper == old @jumper and @outcome == old @outcome and @steps == old @steps
-  claim holds_pace(old self, self)
+  claim keeps_pace_after_on_time_jump(old self, self)
 
   var left = @turners.pace
   loop {
@@ -234,7 +188,7 @@ fn Routine.sweep(edit self) -> Contact? {
     invariant @turners.swing().angle
       == ((old @turners).swing().angle + old @turners.pace - left) % ropes.full_turn
     invariant is_gradual(old @turners, @turners) and follows_jumper(old @turners, @turners, @jumper)
-    invariant notes_leap(old self, self) and holds_pace(old self, self)
+    invariant notes_leap(old self, self) and keeps_pace_after_on_time_jump(old self, self)
 
     contact = find_contact(@turners.swing(), @body)
     if contact is not none or left == 0 { return contact }
@@ -318,7 +272,7 @@ pub fn Routine.tick(edit self) {
   claim (@turners.pace - old @turners.pace).abs() <= 3
   claim is_gradual(old @turners, @turners)
   claim follows_jumper(old @turners, @turners, @jumper.as_seen())
-  claim holds_pace(old self, self)
+  claim keeps_pace_after_on_time_jump(old self, self)
 
   if @outcome is not :playing { return }
   @clock += 1

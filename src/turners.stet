@@ -1,4 +1,5 @@
 // The two turners, who follow the jumper's feet and get tired.
+import ./jumper { Jumper }
 import ./ropes { Angle, Bow, Swing, full_turn, half_turn, least_bow, most_bow }
 
 // A pace is in passes a minute. A minute has as many ticks as half a turn has tenths of a degree,
@@ -65,16 +66,6 @@ pub fn Turners.target_pace(self) -> Pace {
   min(wanted, top_pace(@energy))
 }
 
-// The pace that they have now, as far as their energy lets them keep it up.
-pub spec fn Turners.pace_kept_up(self) -> Int { min(@pace, top_pace(@energy)) }
-
-pub spec fn Turners.is_at_top_pace(self) -> Bool { @pace >= top_pace(@energy) }
-
-// Whether no jump that they remember calls for a change that they could make.
-pub spec fn Turners.is_steady(self) -> Bool {
-  every pace in @asked { pace == @pace or (pace > @pace and @is_at_top_pace()) }
-}
-
 // Turns the ropes a little, and returns whether one passed the bottom. Turning costs energy only
 // when it's for a jumper, so watching the ropes is free.
 pub fn Turners.turn(edit self, angle: Int, has_jumper: Bool) -> Bool {
@@ -100,9 +91,9 @@ pub fn Turners.turn(edit self, angle: Int, has_jumper: Bool) -> Bool {
     @energy == old @energy
   }
 
-  // Steady turners slow down only to their top pace, and once they're at it, they stay at it.
-  claim if (old self).is_steady() {
-    @is_steady()
+  // Turners who want no change slow down only to their top pace, and then stay at it.
+  claim if (old self).wants_no_change() {
+    @wants_no_change()
       and @pace == if result { (old self).pace_kept_up() } else { old @pace }
       and (@is_at_top_pace() or not (old self).is_at_top_pace())
   }
@@ -117,22 +108,11 @@ pub fn Turners.turn(edit self, angle: Int, has_jumper: Bool) -> Bool {
   has_passed
 }
 
-// Whether one jump has been added to those remembered, in place of the oldest if there were three.
-pub spec fn has_one_more_jump(before: [Pace], after: [Pace]) -> Bool {
-  kept = if before.size < 3 { before } else { before[1..] }
-  after.size == kept.size + 1 and after[..kept.size] == kept
-}
-
-// Whether they remember three jumps that each called for the pace that they have now.
-pub spec fn Turners.is_holding(self) -> Bool {
-  @asked.size == 3 and every pace in @asked { pace == @pace }
-}
-
 // Takes note of a jump over the rope that has just passed. `gap` is the ticks since the one before,
 // if there was one, and `late` is how many ticks after the pass it peaked.
 pub fn Turners.watch_jump(edit self, gap: Int?, late: Int) {
   claim @pace == old @pace and @energy == old @energy and @swing() == (old self).swing()
-  claim if late == 0 { @is_holding() } else { has_one_more_jump(old @asked, @asked) }
+  claim if late == 0 { @remembers_only_this_pace() } else { has_one_more_jump(old @asked, @asked) }
 
   // An early jump never calls for a slower pace, nor a late one for a faster, unless the jumper's
   // own rhythm does. A leap can be at most 5 ticks early, or it would have landed.
@@ -158,4 +138,76 @@ pub fn Turners.watch_jump(edit self, gap: Int?, late: Int) {
   pace = (3 * half_turn * @pace + thirds / 2) / max(thirds, 1)
   @asked.push(pace.clamp(slowest_pace, fastest_pace))
   if @asked.size > jumps_remembered { _ = @asked.remove(0) }
+}
+
+// ---- Terms for claims about the turners at one moment ----
+
+// The pace that they have now, as far as their energy lets them keep it up.
+pub spec fn Turners.pace_kept_up(self) -> Int { min(@pace, top_pace(@energy)) }
+
+pub spec fn Turners.is_at_top_pace(self) -> Bool { @pace >= top_pace(@energy) }
+
+// Whether no jump that they remember calls for a change that they could make.
+pub spec fn Turners.wants_no_change(self) -> Bool {
+  every pace in @asked { pace == @pace or (pace > @pace and @is_at_top_pace()) }
+}
+
+// Whether they remember three jumps that each called for the pace that they have now, as they do
+// just after an on-time one. It's one way to want no change.
+pub spec fn Turners.remembers_only_this_pace(self) -> Bool {
+  @asked.size == 3 and every pace in @asked { pace == @pace }
+}
+
+// ---- Terms for claims about how they change ----
+
+// Whether one jump has been added to those remembered, in place of the oldest if there were three.
+spec fn has_one_more_jump(before: [Pace], after: [Pace]) -> Bool {
+  kept = if before.size < 3 { before } else { before[1..] }
+  after.size == kept.size + 1 and after[..kept.size] == kept
+}
+
+// Whether a rope has passed the bottom between two states of the turners, at most a tick apart.
+pub spec fn has_passed(before: Turners, after: Turners) -> Bool {
+  (before.swing().angle < half_turn) != (after.swing().angle < half_turn)
+}
+
+// Whether the ropes have turned by no more than one tick's worth.
+pub spec fn is_within_a_tick(before: Turners, after: Turners) -> Bool {
+  (after.swing().angle - before.swing().angle).floor_mod(full_turn) <= before.pace
+}
+
+// The pace changes only at a pass. It then goes 1 to 3 nearer to the target that the turners had
+// before that pass, unless it's there already.
+pub spec fn is_gradual(before: Turners, after: Turners) -> Bool {
+  (pace, target) = (before.pace, before.target_pace())
+  if not has_passed(before, after) or pace == target {
+    after.pace == pace
+  } else if pace < target {
+    pace < after.pace <= min(pace + 3, target)
+  } else {
+    max(pace - 3, target) <= after.pace < pace
+  }
+}
+
+// The turners tire just when a rope passes with the jumper in, and they remember a jump just when
+// the jumper is also in the air. One that's at its peak is on time, and replaces all the others.
+pub spec fn follows_jumper(before: Turners, after: Turners, jumper: Jumper) -> Bool {
+  is_for_jumper = has_passed(before, after) and (jumper.is_inside or jumper.move == :run_in)
+  is_energy_right = if is_for_jumper and before.energy > 0 {
+    after.energy < before.energy
+  } else {
+    after.energy == before.energy
+  }
+
+  is_memory_right = if is_for_jumper and jumper.is_in_the_air() {
+    if jumper.is_at_the_peak() {
+      after.remembers_only_this_pace()
+    } else {
+      has_one_more_jump(before.asked, after.asked)
+    }
+  } else {
+    after.asked == before.asked
+  }
+
+  is_energy_right and is_memory_right
 }
