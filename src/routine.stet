@@ -1,4 +1,6 @@
 // One go at the ropes, from waiting outside them to a trip or a clean exit.
+part routine_rules
+
 import ./contact { Contact, find_contact, find_contact_on_the_way, is_clear_on_the_way }
 import ./figure { Body, Motion }
 import ./jumper { Jumper }
@@ -109,27 +111,6 @@ fn Routine.note_pass(edit self) {
   @lateness.push(late)
 }
 
-// Whether the latest trick that scored was the same one as `move`.
-spec fn is_repeat(steps: [Frozen<Step>], move: Move) -> Bool {
-  any at, step in steps {
-    step.points > 0
-      and step.move.title == move.title
-      and every later in at + 1..steps.size { steps[later].points == 0 }
-  }
-}
-
-// Whether `after` is `before` with one more step, for a move that has just ended.
-spec fn has_recorded(before: Routine, after: Routine, move: Move) -> Bool {
-  step = after.steps.last() else return false
-  full = scoring.base_points(move) * scoring.multiplier(after.jumper.spot)
-  earned = if is_repeat(before.steps, move) { full / 2 } else { full }
-  after.steps == before.steps + [step]
-    and step.move == move
-    and step.lateness == before.lateness
-    and after.lateness.is_empty()
-    and step.points == if step.lateness.is_empty() { 0 } else { earned }
-}
-
 // Adds a move that has just ended to the routine. It scores only if a rope went under it.
 fn Routine.record(edit self, move: Move) {
   claim has_recorded(old self, self, move)
@@ -139,27 +120,6 @@ fn Routine.record(edit self, move: Move) {
   points = if lateness.is_empty() { 0 } else { scoring.points(move, @jumper.spot, previous) }
   step = Step { move, started: @clock - move.ticks, lateness, pace: @turners.pace, points }
   @steps.push(Frozen.of(step))
-}
-
-// A move is credited with a rope just when one passes under its leap.
-spec fn notes_leap(before: Routine, after: Routine) -> Bool {
-  jumper = after.jumper
-  if has_passed(before.turners, after.turners) and after.is_jumping() and jumper.is_in_the_air() {
-    after.lateness.size == before.lateness.size + 1
-  } else {
-    after.lateness == before.lateness
-  }
-}
-
-// After a jump that's on time, the turners want no change until one is early or late. While they
-// want none, the pace changes only when they're too tired to keep it up.
-spec fn keeps_pace_after_on_time_jump(before: Routine, after: Routine) -> Bool {
-  (was, now) = (before.turners, after.turners)
-  is_on_time = after.lateness == before.lateness + [0]
-  has_jumped = after.lateness.size > before.lateness.size
-  is_pace_held = now.pace == was.pace or now.pace == was.pace_kept_up()
-  (now.wants_no_change() or not is_on_time)
-    and (not was.wants_no_change() or (is_pace_held and (now.wants_no_change() or has_jumped)))
 }
 
 // Turns the ropes for one tick. If one meets the body, they stop right there, so the screen shows
@@ -198,78 +158,20 @@ fn Routine.sweep(edit self) -> Contact? {
   }
 }
 
+// Moves the body on by one tick, and then the ropes. routine_rules.stet spells out these claims.
 pub fn Routine.tick(edit self) {
+  // A go that has ended stays as it is. In any other, only a rope trips the jumper, moves keep
+  // their time, and the ropes turn by the pace that was shown.
   claim if old @outcome is not :playing { identical(self, old self) }
+  claim if old @outcome is :playing { trips_just_at_a_touch(old self, self) }
+  claim if old @outcome is :playing { moves_take_their_ticks(old self, self) }
+  claim if old @outcome is :playing { starts_only_a_kept_move(old self, self) }
+  claim turns_ropes_by_the_pace(old self, self)
 
-  // A trip is at a dot of both a rope and the body, as they're left for the screen to draw.
-  claim if old @outcome is :playing and @outcome is :tripped(contact) {
-    @turners.swing().fills(contact.rope, contact.dot) and @body.has(contact.dot)
-  }
+  // Points come only from a move that has ended.
+  claim scores_only_as_a_move_ends(old self, self)
 
-  // Without a trip, no rope is left touching the body.
-  claim if old @outcome is :playing and @outcome is not :tripped(_) {
-    every rope: Rope { @turners.swing().dots(rope).all(dot => not @body.has(dot)) }
-  }
-
-  // The body that trips is the jumper's new pose, or one on the way to it from the last. Without a
-  // trip, none of those met a rope.
-  claim if old @outcome is :playing {
-    next = (old @jumper).after_tick()
-    motion = Motion.new(old @body, figure.body(next))
-    if @outcome is :tripped(_) {
-      @jumper == next and (identical(@body, figure.body(next)) or motion.passes_through(@body))
-    } else {
-      @jumper.as_seen() == next and is_clear_on_the_way((old @turners).swing(), motion)
-    }
-  }
-
-  // An exit is clean just when the run out reaches its last tick with no trip.
-  claim if old @outcome is :playing and @outcome is not :tripped(_) {
-    (@outcome is :clean)
-      == (old @jumper.move == :run_out and old @jumper.elapsed + 1 == Move.run_out.ticks)
-  }
-
-  // A move that has ticks left goes on by exactly one, and any other ends.
-  claim if old @outcome is :playing and old @jumper.move is some(move) {
-    if old @jumper.elapsed + 1 < move.ticks {
-      @jumper.move == move and @jumper.elapsed == old @jumper.elapsed + 1
-    } else {
-      @jumper.elapsed == 0 and (@jumper.move is none or @jumper.move == old @next_move)
-    }
-  }
-
-  // No move starts by itself. A kept key waits for the move to end, and then always starts its own.
-  claim if old @outcome is :playing and @outcome is :playing {
-    landed = (old @jumper).after_tick()
-    if old @jumper.move is none or landed.move is not none {
-      @jumper == landed and @next_move == old @next_move
-    } else if old @next_move is some(next) {
-      @jumper.move == next and @next_move is none
-    } else {
-      @jumper.move is none and @next_move is none
-    }
-  }
-
-  // Points are put at stake only as a move ends between the ropes, or on the way out of them.
-  claim if old @outcome is :playing
-      and @outcome is not :tripped(_)
-      and old @jumper.move is some(move)
-      and old @jumper.elapsed + 1 == move.ticks
-      and (old self).is_jumping() {
-    has_recorded(old self, self, move)
-  } else {
-    @steps == old @steps and notes_leap(old self, self)
-  }
-
-  // Unless a trip stops them, the ropes turn by just the pace that was shown.
-  claim if old @outcome is :playing and @outcome is not :tripped(_) {
-    @turners.swing().angle == ((old @turners).swing().angle + old @turners.pace) % ropes.full_turn
-  }
-
-  // They never run ahead of that to catch the jumper.
-  claim is_within_a_tick(old @turners, @turners)
-
-  claim (@turners.pace - old @turners.pace).abs() <= 3
+  // The turners change their pace gradually, and only for the jumper or because they're tired.
   claim is_gradual(old @turners, @turners)
   claim follows_jumper(old @turners, @turners, @jumper.as_seen())
   claim keeps_pace_after_on_time_jump(old self, self)
@@ -300,7 +202,8 @@ pub fn Routine.tick(edit self) {
   }
 }
 
-// For claims, which can't call a method that edits.
+// The go one tick on. The forecast makes each of its columns with this, and claims use it since
+// they can't call a method that edits.
 pub fn Routine.after_tick(self) -> Routine {
   var next = copy self
   next.tick()
