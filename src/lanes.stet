@@ -2,6 +2,7 @@
 // marks and the ropes' passes slide along it toward the present.
 import extra/tui
 import ./forecast { Forecast, Mark, ticks_ahead }
+import ./keys { enter_move }
 import ./moves { Move }
 import ./picture { Ink }
 import ./ropes { Rope, half_turn }
@@ -17,7 +18,7 @@ data Lane { key: Text, move: Move }
 
 fn lanes(routine: Routine) -> List<Lane> {
   [
-    Lane { key: "Enter", move: if routine.is_jumping() { :run_out } else { :run_in } },
+    Lane { key: "Enter", move: enter_move(routine) },
     Lane { key: "Space", move: :hop },
     Lane { key: "←", move: :hop_left },
     Lane { key: "→", move: :hop_right },

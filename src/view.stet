@@ -3,6 +3,7 @@ import extra/term_ui as ui
 import ./forecast { mark }
 import ./game { Game }
 import ./help
+import ./keys { is_letter_pressed, pressed_move }
 import ./lanes
 import ./moves { Move }
 import ./picture { Ink }
@@ -38,24 +39,6 @@ pub fn App.new() -> App {
   claim result.is_count_in_order()
 
   App { game: Game.new() }
-}
-
-// Caps Lock makes no difference.
-fn is_letter_pressed(lower: Char) -> Bool {
-  ui.is_pressed(:char(lower)) or ui.is_pressed(:char(lower.upper_ascii()))
-}
-
-fn pressed_move(is_jumping: Bool) -> Move? {
-  if ui.is_pressed(:enter) {
-    return if is_jumping { :run_out } else { :run_in }
-  }
-
-  if ui.is_pressed(:char(' ')) { return :hop }
-  if ui.is_pressed(:left) { return :hop_left }
-  if ui.is_pressed(:right) { return :hop_right }
-  if is_letter_pressed('t') { return :turn }
-  if is_letter_pressed('h') { return :handspring }
-  none
 }
 
 fn App.tick(edit self) {
@@ -177,7 +160,7 @@ fn play(edit app: App) {
   }
 
   if ui.every(timer, period) { app.tick() }
-  if pressed_move(app.game.routine.is_jumping()) is some(move) { app.press(move) }
+  if pressed_move(app.game.routine) is some(move) { app.press(move) }
   if is_letter_pressed('r') { app.practice() }
   if is_letter_pressed('n') { app.carry_on() }
   if is_letter_pressed('p') { app.phase = :paused }
@@ -187,7 +170,7 @@ fn play(edit app: App) {
 // The game stands still. Its ticks have no timer here, so the first after the count is a whole one.
 fn count_in(edit app: App) {
   if ui.every("count", count_time) { app.count_down() }
-  if app.phase is :counting(_) and pressed_move(is_jumping: true) is some(move) { app.hold(move) }
+  if app.phase is :counting(_) and pressed_move(app.game.routine) is some(move) { app.hold(move) }
   if is_letter_pressed('n') { app.carry_on() }
   if is_letter_pressed('p') { app.phase = :paused }
   show_ropes(app)
