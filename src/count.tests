@@ -160,7 +160,7 @@ test "keys with no mark do nothing during the count, which adds nothing to the r
   stood = player.pause_at(97)
   player.expect_count(stood, keys: each("{enter} h", "{left_arrow}{right_arrow}tr"))
   player.wait(1)
-  expect player.app.game.routine.jumper.move is none and player.app.notice.is_empty()
+  expect player.app.game.routine.jumper.move is none and player.app.notice is none
 
   player.press_at(closing_keys)
   player.wait(25)

@@ -20,8 +20,11 @@ const count_time = 500ms
 const screen_columns = 80
 const screen_rows = 24
 
-// How long the reason for refusing a key stays on the screen.
-const notice_ticks = 45
+// A notice goes this many ticks after the key that it's about.
+const notice_ticks = 46
+
+// The reason for refusing a key.
+pub data Notice { text: Text, ticks_left: Int = notice_ticks }
 
 pub type Phase = paused | counting(Count) | playing
 
@@ -31,8 +34,7 @@ pub data App {
   phase: Phase = :paused,
   // The move whose key was pressed on its mark during the count, and is waiting for that to end.
   held: Move? = none,
-  notice: Text = "",
-  notice_ticks_left: Size = 0,
+  notice: Notice? = none,
 }
 
 pub fn App.new() -> App {
@@ -49,7 +51,9 @@ fn App.tick(edit self) {
 
   @game.tick()
   @best = max(@best, @game.banked)
-  if @notice_ticks_left > 0 { @notice_ticks_left -= 1 } else { @notice = "" }
+  edit notice = @notice else return
+  notice.ticks_left -= 1
+  if notice.ticks_left == 0 { @notice = none }
 }
 
 fn App.press(edit self, move: Move) {
@@ -58,20 +62,20 @@ fn App.press(edit self, move: Move) {
   claim @best == old @best
 
   @game.press(move) catch refusal {
-    @notice = match refusal {
+    text: Text = match refusal {
       :busy | :already_inside => "Too soon: the last move hadn't ended."
       :not_inside => "Tricks are for inside the ropes. Press Enter to run in."
       :no_room => "There's no room for that {move.title}: you're too near the turner."
     }
 
-    @notice_ticks_left = notice_ticks
+    @notice = Notice { text }
   }
 }
 
 fn App.practice(edit self) {
   claim @best == old @best and @game.banked == old @game.banked and @game.go == old @game.go
 
-  if @game.routine.outcome is :tripped(_) { @notice = "" }
+  if @game.routine.outcome is :tripped(_) { @notice = none }
   @game.practice()
 }
 
@@ -81,12 +85,10 @@ fn App.carry_on(edit self) {
   claim @best == old @best and not @game.is_practice()
 
   // Neither a new go nor a new game starts with a notice, a count or a held key.
-  claim if (old @game).has_go_ended() {
-    @notice.is_empty() and @phase is :playing and @held is none
-  }
+  claim if (old @game).has_go_ended() { @notice is none and @phase is :playing and @held is none }
 
   if not @game.has_go_ended() { return }
-  (@notice, @phase, @held) = ("", :playing, none)
+  (@notice, @phase, @held) = (none, :playing, none)
   if @game.is_over() { @game = Game.new() } else { @game.next_go() }
 }
 
@@ -129,8 +131,8 @@ fn show_ropes(app: App) {
     status.draw_headline(edit frame, 14, app.game, count, app.held)
     status.draw_coaching(edit frame, 15, app.game)
     frame.put(55, 15, "P pause and help  Q quit", Ink.faint.style())
-    if app.game.routine.outcome is :playing and not app.notice.is_empty() {
-      frame.put(1, 16, app.notice, Ink.orange.style())
+    if app.game.routine.outcome is :playing and app.notice is some(notice) {
+      frame.put(1, 16, notice.text, Ink.orange.style())
     } else {
       status.draw_prompt(edit frame, 16, app.game)
     }
