@@ -1,11 +1,8 @@
 // Pausing, the count that follows it, and the key that's held through the count.
-import ./game { Game }
 import ./helpers { opening_keys }
-import ./moves { Move }
 import ./player {
   Player, after_early_handspring, enter, inside_moves, key_for, left_arrow, right_arrow,
 }
-import ./view { App }
 
 // The opening and an on-time hop, which has just started, and ends at tick 97.
 fn after_first_hop() -> Player {

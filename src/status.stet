@@ -1,13 +1,9 @@
 // The words around the playground: the scores, how the turners are doing, and what to do next.
 import extra/tui
 import ./game { Game, goes_in_a_game }
-import ./moves { Move, air_ticks }
+import ./moves { air_ticks }
 import ./picture { Ink }
 import ./turners { Turners, full_energy }
-
-// The number that's showing while the jumper is counted back in after a pause.
-pub const first_count = 3
-pub type Count = Int where 1 <= it <= first_count
 
 const plain = tui.Style {}
 const bold = tui.Style { bold: true }
@@ -75,15 +71,14 @@ fn caught_while(game: Game) -> Str {
   }
 }
 
-// Says what to do, or how the go ended, in one row. A count takes the place of the advice, and
-// names the move whose key is held.
-pub fn draw_headline(
-  edit frame: tui.Frame,
-  row: Int,
-  game: Game,
-  count: Count? = none,
-  held: Move? = none,
-) {
+// Fills the headline's row with `text`, after a label if this is practice.
+pub fn put_headline(edit frame: tui.Frame, row: Int, game: Game, text: Str, style: tui.Style) {
+  frame.put(1, row, if game.is_practice() { "PRACTICE  " } else { "" }, bold)
+  frame.append(text, style)
+}
+
+// Says what to do, or how the go ended, in one row.
+pub fn draw_headline(edit frame: tui.Frame, row: Int, game: Game) {
   routine = game.routine
   (headline, style) = match routine.outcome {
     :clean if game.is_practice() => {
@@ -94,10 +89,6 @@ pub fn draw_headline(
       lost = if routine.points() > 0 { " {routine.points()} points lost." } else { "" }
       how = caught_while(game)
       ("The {contact.rope.name} rope caught you {how}.{lost}", Ink.contact.style())
-    }
-    :playing if count is some(number) => {
-      then = if held is some(move) { ", then {move.title}" } else { "" }
-      ("Ready in {number}{then}", bold)
     }
     :playing => {
       advice: Text = if routine.jumper.is_inside and game.is_practice() {
@@ -112,8 +103,7 @@ pub fn draw_headline(
     }
   }
 
-  frame.put(1, row, if game.is_practice() { "PRACTICE  " } else { "" }, bold)
-  frame.append(headline, style)
+  put_headline(edit frame, row, game, headline, style)
 }
 
 // Says when to press, or what went wrong, in the left part of a row.

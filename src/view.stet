@@ -1,5 +1,8 @@
 // What the screen shows, and what each key does.
+part count
+
 import extra/term_ui as ui
+import extra/tui
 import ./forecast { mark }
 import ./game { Game }
 import ./help
@@ -8,14 +11,11 @@ import ./lanes
 import ./moves { Move }
 import ./picture { Ink }
 import ./scene
-import ./status { Count, first_count }
+import ./status
 import ./timing
 import ./turners
 
 const tick_time = 1s / turners.ticks_per_second
-
-// How long each number of the count after a pause stays on the screen.
-const count_time = 500ms
 
 const screen_columns = 80
 const screen_rows = 24
@@ -38,7 +38,7 @@ pub data App {
 }
 
 pub fn App.new() -> App {
-  claim result.is_count_in_order()
+  claim result.is_held_key_in_order()
 
   App { game: Game.new() }
 }
@@ -92,43 +92,16 @@ fn App.carry_on(edit self) {
   if @game.is_over() { @game = Game.new() } else { @game.next_go() }
 }
 
-// There's a count from the start of the run in until the go ends.
-fn App.resume(edit self) {
-  is_in_play = @game.routine.outcome is :playing and @game.routine.is_jumping()
-  @phase = if is_in_play { :counting(first_count) } else { :playing }
-}
-
-// Takes a move's key during the count.
-fn App.hold(edit self, move: Move) {
-  // A key with a mark replaces any that was held, and one with none does nothing.
-  claim @held == if mark(@game.routine, move) is :blank { old @held } else { move }
-
-  if @game.forecast.mark(move, ahead: 0) is not :blank { @held = move }
-}
-
-fn App.count_down(edit self) {
-  // A held key acts just as the count ends, and does what it would have done at the pause.
-  claim if old @phase is :counting(1) and old @held is some(move) {
-    if (old @game).routine.after_press(move) returns after {
-      identical(@game.routine, after) and @notice == old @notice
-    }
-  } else {
-    identical(self, App { ..old self, phase: @phase })
-  }
-
-  claim @held == if old @phase is :counting(1) { none } else { old @held }
-
-  :counting(count) = @phase else return
-  @phase = if count > 1 { :counting(count - 1) } else { :playing }
-  if @phase is :playing and @held.take() is some(move) { @press(move) }
-}
-
 fn show_ropes(app: App) {
-  count: Count? = if app.phase is :counting(number) { number } else { none }
   ui.canvas((edit frame) => {
     status.draw_scores(edit frame, 0, app.game, app.best)
     scene.draw(edit frame, 1, app.game.routine)
-    status.draw_headline(edit frame, 14, app.game, count, app.held)
+    if app.phase is :counting(count) {
+      draw_count(edit frame, 14, app, count)
+    } else {
+      status.draw_headline(edit frame, 14, app.game)
+    }
+
     status.draw_coaching(edit frame, 15, app.game)
     frame.put(55, 15, "P pause and help  Q quit", Ink.faint.style())
     if app.game.routine.outcome is :playing and app.notice is some(notice) {
@@ -169,15 +142,6 @@ fn play(edit app: App) {
   if app.game.routine.outcome is :clean { show_timing(app) } else { show_ropes(app) }
 }
 
-// The game stands still. Its ticks have no timer here, so the first after the count is a whole one.
-fn count_in(edit app: App) {
-  if ui.every("count", count_time) { app.count_down() }
-  if app.phase is :counting(_) and pressed_move(app.game.routine) is some(move) { app.hold(move) }
-  if is_letter_pressed('n') { app.carry_on() }
-  if is_letter_pressed('p') { app.phase = :paused }
-  show_ropes(app)
-}
-
 fn wait_to_play(edit app: App) {
   // A jumper who's between the ropes, or running in, is counted in from 3, and nobody else is.
   spec routine = (old app).game.routine
@@ -190,17 +154,10 @@ fn wait_to_play(edit app: App) {
     }
   }
 
-  claim if (old app).is_count_in_order() { app.is_count_in_order() }
+  claim if (old app).is_held_key_in_order() { app.is_held_key_in_order() }
 
   if ui.is_pressed(:enter) or is_letter_pressed('p') { app.resume() }
   help.show()
-}
-
-// Whether any count is for a jumper who's in, and any held key has a mark and a count to wait for.
-spec fn App.is_count_in_order(self) -> Bool {
-  routine = @game.routine
-  move = @held else return @phase is not :counting(_) or routine.is_jumping()
-  @phase is not :playing and routine.is_jumping() and mark(routine, move) is not :blank
 }
 
 // This runs again after every key or timer, so change the state only inside a handler, or in a way
@@ -223,7 +180,7 @@ pub fn show(edit app: App) {
   }
 
   // A held key has its mark for as long as it waits, and is never left over once play goes on.
-  claim if (old app).is_count_in_order() { app.is_count_in_order() }
+  claim if (old app).is_held_key_in_order() { app.is_held_key_in_order() }
 
   if is_letter_pressed('q') { ui.quit() }
 
