@@ -114,7 +114,7 @@ test "a trip in practice gets its verdict, and goes back by the same rule" {
   game.practice()
   press_at(edit game, [(108, :handspring)])
   play_until(edit game, 200)
-  expect game.history.verdict?.late == 1
+  expect game.history.verdict?.fault == :late(1)
   game.practice()
   expect game.routine.clock == 83
   press_at(edit game, [(106, :handspring)])
@@ -131,7 +131,7 @@ test "a key that's kept in practice is judged and undone as it is in a real go" 
   press_at(edit game, [(94, :handspring)])
   real.stand()
   game.stand()
-  expect game.history.verdict?.late == -12 and game.history == real.history
+  expect game.history.verdict?.fault == :early(12) and game.history == real.history
   game.practice()
   expect game.routine.clock == 83 and game.routine.jumper.elapsed == 0
 }

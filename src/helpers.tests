@@ -171,5 +171,9 @@ pub fn judge_slowly(take start: Routine, move: Move, pressed_at: Int) -> Verdict
     start.tick()
   }
 
-  Verdict { move, late: lates.min_by(late => (late.abs(), late)).map(late => late) }
+  nearest = lates.min_by(late => (late.abs(), late))
+    else return Verdict { move, fault: :no_safe_moment }
+
+  if nearest == 0 { return Verdict { move, fault: :no_way_on } }
+  Verdict { move, fault: if nearest < 0 { :early(-nearest) } else { :late(nearest) } }
 }

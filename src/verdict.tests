@@ -69,7 +69,7 @@ test "a long wait outside is judged like a short one" {
   }
 
   // That's a year of whole turns, and 12 ticks.
-  expect judge(start, :run_in, 45 * 21_024_000 + 12).late == 2
+  expect judge(start, :run_in, 45 * 21_024_000 + 12).fault == :late(2)
 }
 
 test "whatever trips, the verdict counts to the nearest safe tick since the move before began" (
