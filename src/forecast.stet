@@ -9,9 +9,9 @@ import ./turners { slowest_pace }
 pub const ticks_ahead = 47
 pub type Ahead = Int where 0 <= it <= ticks_ahead
 
-// A search for a safe moment needn't look further than this. By then the ropes have come all the
+// A search for a safe moment needn't try more ticks than this. By then the ropes have come all the
 // way round, and have caught a jumper who's standing between them.
-pub const reach = full_turn / slowest_pace
+pub const search_ticks = full_turn / slowest_pace
 
 // `on_time` is safe too.
 pub type Mark = blank | safe | on_time
@@ -63,7 +63,7 @@ pub fn mark(routine: Routine, move: Move) -> Mark {
 // Whether some key is safe at some tick from `start`, which is where `move` began.
 pub fn leaves_way_on(start: Routine, move: Move) -> Bool {
   var routine = copy start
-  for _ in 0..move.ticks + reach {
+  for _ in 0..move.ticks + search_ticks {
     if Move.all.any(next => mark(routine, next) is not :blank) { return true }
     routine.tick()
   }

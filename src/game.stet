@@ -11,10 +11,10 @@ pub type Game {
   pub readonly routine: Routine,
   pub readonly forecast: Forecast,
   pub readonly history: History,
-  pub readonly go: Int = 1,
-  pub readonly banked: Int = 0,
+  pub readonly go: Int,
+  pub readonly banked: Int,
   // During practice, this is the energy that the real trip left the turners.
-  real_energy: Energy? = none,
+  real_energy: Energy?,
 }
   claim 1 <= @go <= goes_in_a_game
   // The marks are never out of date.
@@ -31,9 +31,13 @@ pub type Game {
     }
   }
 
-// A first go that's played on from `routine`.
-fn playing(routine: Routine) -> Game {
-  Game { routine, forecast: Forecast.new(routine), history: History.new(routine) }
+// A game whose marks and history start afresh from `routine`, as they do for each go and each time
+// that practice goes back.
+fn starting_from(routine: Routine, go: Int, banked: Int, real_energy: Energy? = none) -> Game {
+  proved require 1 <= go <= goes_in_a_game
+
+  forecast = Forecast.new(routine)
+  Game { routine, forecast, history: History.new(routine), go, banked, real_energy }
 }
 
 pub fn Game.new() -> Game {
@@ -43,7 +47,7 @@ pub fn Game.new() -> Game {
   claim identical(result.routine, Routine.new(result.routine.turners))
   claim not result.is_practice()
 
-  playing(Routine.new(Turners.new()))
+  starting_from(Routine.new(Turners.new()), go: 1, banked: 0)
 }
 
 pub fn Game.is_practice(self) -> Bool { @real_energy is not none }
@@ -111,12 +115,7 @@ pub fn Game.practice(edit self) {
   }
 
   if @routine.outcome is not :tripped(_) { return }
-  self = Game {
-    ..playing(@history.checkpoint),
-    go: @go,
-    banked: @banked,
-    real_energy: @energy_left(),
-  }
+  self = starting_from(@history.checkpoint, @go, @banked, real_energy: @energy_left())
 }
 
 // Between goes, the turners get back two thirds of the energy that they're missing.
@@ -143,7 +142,7 @@ pub fn Game.next_go(edit self) {
 
   if not @has_go_ended() or @is_over() { return }
   routine = Routine.new(Turners.new(after_rest(@energy_left())))
-  self = Game { ..playing(routine), go: @go + 1, banked: @banked }
+  self = starting_from(routine, @go + 1, @banked)
 }
 
 // For claims, which can't call a method that edits.

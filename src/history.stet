@@ -16,13 +16,14 @@ pub type History {
   attempt: Attempt? = none,
   // The first move after the checkpoint, if it has finished and left no way on.
   dead_end: Attempt? = none,
-  // The tick of the last key that wasn't refused.
-  pressed_at: Int,
+  // The tick of the latest key that wasn't refused. A key that's kept has no attempt until its move
+  // begins, so its tick waits here, while the attempt under way has that of its own key.
+  latest_key_at: Int,
 }
 
 // Starts from the beginning of a go, or from a checkpoint, whose move is under way.
 pub fn History.new(routine: Routine) -> History {
-  var history = History { checkpoint: routine, pressed_at: routine.clock }
+  var history = History { checkpoint: routine, latest_key_at: routine.clock }
   history.note_start(routine)
   history
 }
@@ -32,13 +33,13 @@ pub fn History.is_during_move(self) -> Bool { @attempt is not none }
 
 fn History.note_start(edit self, routine: Routine) {
   if @attempt is none and routine.jumper.move is some(move) {
-    @attempt = Attempt { move, pressed_at: @pressed_at, start: routine }
+    @attempt = Attempt { move, pressed_at: @latest_key_at, start: routine }
   }
 }
 
 // Takes note of the go after a key has started its move or been kept.
 pub fn History.note_press(edit self, routine: Routine) {
-  @pressed_at = routine.clock
+  @latest_key_at = routine.clock
   @note_start(routine)
 }
 

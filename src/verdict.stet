@@ -1,5 +1,5 @@
 // What went wrong with a move that tripped, or left no way on.
-import ./forecast { mark, reach }
+import ./forecast { mark, search_ticks }
 import ./moves { Move }
 import ./ropes { full_turn }
 import ./routine { Routine }
@@ -16,7 +16,7 @@ pub data Verdict { move: Move, fault: Fault }
 // repeats off a long wait, so that judging it takes no longer than a short one.
 fn shortened(wait: Int, pace: Int) -> Int {
   repeat = full_turn / full_turn.gcd(pace)
-  wait - max(wait - 2 * reach, 0) / repeat * repeat
+  wait - max(wait - 2 * search_ticks, 0) / repeat * repeat
 }
 
 // No key is safe before the first of `moments`, or after the last.
@@ -28,13 +28,13 @@ fn is_safe_at(moments: [Routine], at: Int, move: Move) -> Bool {
 pub fn judge(start: Routine, move: Move, pressed_at: Int) -> Verdict {
   wait = shortened(pressed_at - start.clock, start.turners.pace)
   var moments = List<Routine>(), routine = copy start
-  while routine.outcome is :playing and moments.size <= wait + reach {
+  while routine.outcome is :playing and moments.size <= wait + search_ticks {
     moments.push(routine)
     routine.tick()
   }
 
   if is_safe_at(moments, wait, move) { return Verdict { move, fault: :no_way_on } }
-  for distance in 1..=reach {
+  for distance in 1..=search_ticks {
     // A tie counts as early.
     if is_safe_at(moments, wait + distance, move) {
       return Verdict { move, fault: :early(distance) }
