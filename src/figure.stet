@@ -144,6 +144,11 @@ fn position(jumper: Jumper) -> (F64, F64) {
   }
 }
 
+// A point is the middle of a cube of two dots, whose corner is half a dot from it. Just half would
+// put a point that's on a dot at a tie, which rounds away from 0, so the body would shift by a dot
+// from one side of the middle to the other.
+const corner_offset = 0.49
+
 // The skeleton's points as dots, in the same order for every pose. The lowest is on the ground,
 // except during a leap.
 pub fn corners(jumper: Jumper) -> List<Dot> {
@@ -153,7 +158,11 @@ pub fn corners(jumper: Jumper) -> List<Dot> {
   points = posed.skeleton().map(joint => {
     (up, forward) = rotated(joint.up, joint.forward, posed.flip)
     (along, across) = rotated(forward, joint.side, spin)
-    Dot { x: nearest_dot(x + along - 0.49), y: nearest_dot(up), z: nearest_dot(z + across - 0.49) }
+    Dot {
+      x: nearest_dot(x + along - corner_offset),
+      y: nearest_dot(up),
+      z: nearest_dot(z + across - corner_offset),
+    }
   })
 
   lowest = points.map(dot => dot.y).min() else panic("a skeleton has points")

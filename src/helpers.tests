@@ -99,9 +99,13 @@ pub fn stances_at(spot: Int) -> List<Jumper> {
 pub fn settled_turners(energy: Energy, pace: Int) -> Turners {
   var turners = Turners.new(energy)
 
+  // Passes are 30 ticks apart at the slowest pace, and a little over 16 at the fastest.
+  (longest_beat, shortest_beat) = (30, 16)
+
   // Their last three jumps are made quicker, a third of a tick of one jump at a time, until they
-  // call for it. Each is early, since one that's on time would call for no change.
-  for total in reverse 9 * 16..=9 * 30 {
+  // call for it. Each is early, since one that's on time would call for no change. `total` is the
+  // beats that all three call for, in thirds of a tick.
+  for total in reverse 3 * 3 * shortest_beat..=3 * 3 * longest_beat {
     for jump in 0..3 {
       thirds = (total + jump) / 3
       turners.watch_jump(gap: thirds / 3 + 1, late: thirds % 3 - 3)

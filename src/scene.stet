@@ -13,6 +13,9 @@ const side_middle = 48
 const end_columns = 31
 const end_middle = 36
 
+// The pictures, and the ground below them.
+pub const rows = picture_rows + 1
+
 // The screen column where the view from the end starts.
 const end_left = side_columns + 1
 

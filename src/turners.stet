@@ -19,6 +19,14 @@ const jumps_remembered = 3
 pub const full_energy = 1000
 pub type Energy = Int where 0 <= it <= full_energy
 
+// A pass costs one unit of energy for this much pace, so a fast pace is more tiring. That's 13 at
+// the starting pace, which wears fresh turners out in about a minute.
+const pace_per_energy = 6
+
+// The top pace of turners with no energy left. It's below the starting pace, so a long routine
+// always slows down, and above the slowest, so the jumper can still steer them.
+const worn_out_pace = 70
+
 pub type Turners {
   pub readonly pace: Pace,
   pub readonly energy: Energy,
@@ -31,7 +39,9 @@ pub type Turners {
   claim @pace <= top_pace(@energy) + 1
 
 // Tired turners can't keep up a fast pace.
-fn top_pace(energy: Energy) -> Pace { 70 + (fastest_pace - 70) * energy / full_energy }
+fn top_pace(energy: Energy) -> Pace {
+  worn_out_pace + (fastest_pace - worn_out_pace) * energy / full_energy
+}
 
 pub fn Turners.new(energy: Energy = full_energy) -> Turners {
   claim result.energy == energy and result.asked.is_empty()
@@ -102,7 +112,7 @@ pub fn Turners.turn(edit self, angle: Int, has_jumper: Bool) -> Bool {
   @angle = (@angle + angle) % full_turn
   if has_passed {
     @pace += (@target_pace() - @pace).clamp(-most_pace_change, most_pace_change)
-    if has_jumper { @energy = max(@energy - @pace / 6, 0) }
+    if has_jumper { @energy = max(@energy - @pace / pace_per_energy, 0) }
   }
 
   has_passed

@@ -20,6 +20,18 @@ const tick_time = 1s / turners.ticks_per_second
 const screen_columns = 80
 const screen_rows = 24
 
+// The parts of the screen while the ropes are showing, from the top. The lanes fill the rest.
+const scores_row = 0
+const scene_row = scores_row + 1
+const headline_row = scene_row + scene.rows
+const coaching_row = headline_row + 1
+const prompt_row = coaching_row + 1
+const lanes_row = prompt_row + 1
+
+// This shares the coaching's row, and ends one column from the right edge.
+const reminder = "P pause and help  Q quit"
+const reminder_column = screen_columns - 1 - reminder.size
+
 // A notice goes this many ticks after the key that it's about.
 const notice_ticks = 46
 
@@ -94,29 +106,30 @@ fn App.carry_on(edit self) {
 
 fn show_ropes(app: App) {
   ui.canvas((edit frame) => {
-    status.draw_scores(edit frame, 0, app.game, app.best)
-    scene.draw(edit frame, 1, app.game.routine)
+    status.draw_scores(edit frame, scores_row, app.game, app.best)
+    scene.draw(edit frame, scene_row, app.game.routine)
     if app.phase is :counting(count) {
-      draw_count(edit frame, 14, app, count)
+      draw_count(edit frame, headline_row, app, count)
     } else {
-      status.draw_headline(edit frame, 14, app.game)
+      status.draw_headline(edit frame, headline_row, app.game)
     }
 
-    status.draw_coaching(edit frame, 15, app.game)
-    frame.put(55, 15, "P pause and help  Q quit", Ink.faint.style())
+    status.draw_coaching(edit frame, coaching_row, app.game)
+    frame.put(reminder_column, coaching_row, reminder, Ink.faint.style())
     if app.game.routine.outcome is :playing and app.notice is some(notice) {
-      frame.put(1, 16, notice.text, Ink.orange.style())
+      frame.put(1, prompt_row, notice.text, Ink.orange.style())
     } else {
-      status.draw_prompt(edit frame, 16, app.game)
+      status.draw_prompt(edit frame, prompt_row, app.game)
     }
 
-    lanes.draw(edit frame, 17, app.game.routine, app.game.forecast)
+    lanes.draw(edit frame, lanes_row, app.game.routine, app.game.forecast)
   })
 }
 
 fn show_timing(app: App) {
+  // The headline and the prompt have a blank row above them, and another below.
   ui.canvas(height: :fixed(5), (edit frame) => {
-    status.draw_scores(edit frame, 0, app.game, app.best)
+    status.draw_scores(edit frame, scores_row, app.game, app.best)
     status.draw_headline(edit frame, 2, app.game)
     status.draw_prompt(edit frame, 3, app.game)
   })
