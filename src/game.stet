@@ -33,11 +33,11 @@ pub type Game {
 
 // A game whose marks and history start afresh from `routine`, as they do for each go and each time
 // that practice goes back.
-fn starting_from(routine: Routine, go: Int, banked: Int, real_energy: Energy? = none) -> Game {
+fn starting_from(take routine: Routine, go: Int, banked: Int, real_energy: Energy? = none) -> Game {
   proved require 1 <= go <= goes_in_a_game
 
-  forecast = Forecast.new(routine)
-  Game { routine, forecast, history: History.new(routine), go, banked, real_energy }
+  (forecast, history) = (Forecast.new(routine), History.new(routine))
+  Game { routine, forecast, history, go, banked, real_energy }
 }
 
 pub fn Game.new() -> Game {
