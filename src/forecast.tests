@@ -115,3 +115,32 @@ test "whatever is pressed, the marks are just the safe moments" (spot: u8, keys:
     game.next_go()
   }
 }
+
+// Presses the first move's key on each of its next run of marks, and goes on from each in the same
+// way. Returns the points of every go that this leads to.
+fn points_on_marks(take routine: Routine, moves: [Move]) -> List<Int> {
+  move = moves.first() else {
+    ended = after_waiting(routine, 2 * Move.run_out.ticks)
+    expect ended.outcome is :clean
+    return [ended.points()]
+  }
+
+  // The move before has to begin, or this key would replace it.
+  while routine.jumper.elapsed > 0 and routine.outcome is :playing { routine.tick() }
+  while routine.outcome is :playing and mark(routine, move) is :blank { routine.tick() }
+  expect routine.outcome is :playing
+
+  var points = List<Int>()
+  while mark(routine, move) is not :blank {
+    points.append(points_on_marks(routine.after_press(move), moves[1..]))
+    routine.tick()
+  }
+
+  points
+}
+
+test "the README's first go banks 40 points, whichever of its marks each key is pressed on" {
+  set_time_limit(120s)
+  points = points_on_marks(Game.new().routine, [:run_in, :hop, :turn, :run_out])
+  expect points.size > 1000 and points.all(banked => banked == 40)
+}

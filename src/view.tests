@@ -250,6 +250,22 @@ test "a new go doesn't open with the reason for a key that was refused in the la
 
 // ---- From one go to the next ----
 
+test "the README's first go works as shown, by watching only the screen" {
+  var player = Player.at(App.new())
+  player.press(enter)
+  player.wait(each(0, 20, 100))
+  for (move, at_stake) in [(Move.run_in, 0), (:hop, 10), (:turn, 40), (:run_out, 40)] {
+    while not player.is_marked(move) { player.wait(1) }
+    player.press_for(move)
+    player.wait(move.ticks - 1)
+    expect player.shows(["banked 0 "])
+    player.wait(1)
+    if move is not :run_out { expect player.shows(["at stake {at_stake} "]) }
+  }
+
+  expect player.shows(["Clean exit! 40 points banked.", "banked 40 "])
+}
+
 test "a clean exit shows the routine's timing, which scrolls if it's long" {
   var player = Player.new()
   player.play([:run_in, :turn])
