@@ -39,6 +39,6 @@ These are the ones that neither SPEC.md nor README.md gives.
 
 ### Pausing
 - A terminal smaller than 80 by 24 pauses the game. On a larger one, it's centered and not scaled.
-- The key that resumes starts no move, and is never held. Keys that were typed behind a Ctrl-Z, before the shell came back, are dropped.
+- N does nothing on the pause screen. The key that resumes starts no move, and is never held. Keys that were typed behind a Ctrl-Z, before the shell came back, are dropped.
 - A run in that's only kept hasn't begun, so it gets no count. The count takes the place of the line of advice alone, and is just as long in practice. The next tick comes a whole tick after it.
 - Whatever pauses the game pauses the count, which then starts again from 3. A held key survives that, and leaving practice drops it. A key with no mark shows no notice during the count.
