@@ -140,6 +140,9 @@ fn show_timing(app: App) {
 fn play(edit app: App) {
   proved require app.phase is :playing
 
+  // `show` claims this too, and its proof is much quicker for having it here.
+  claim if (old app).is_held_key_in_order() { app.is_held_key_in_order() }
+
   // Each speed has its own timer, so that its first tick is a whole one.
   (timer, period) = if app.game.is_practice() {
     ("practice", 2 * tick_time)
